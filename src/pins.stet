@@ -1,0 +1,73 @@
+// The pins of one ring. Each protects a stretch of events, under the name of an incident.
+import ./slots { Number }
+import ./words
+
+// The pins are kept in the ring file, whose size is fixed, so there has to be a limit.
+pub const max_pins = 100
+pub const max_name_bytes = 60
+
+pub type PinName = Text
+  where it.size <= max_name_bytes and words.is_word(it), "must be one word of at most 60 bytes"
+
+// The events from first to last, including both.
+pub data Stretch { first: Number, last: Number } where 1 <= first <= last
+
+pub Stretch is Shown {
+  fn text(self) -> Text {
+    if @first == @last { "{@first}" } else { "{@first}-{@last}" }
+  }
+}
+
+pub fn Stretch.has(self, number: Int) -> Bool { @first <= number <= @last }
+
+pub data Pin { name: PinName, stretch: Stretch }
+
+pub type PinRefusal = name_taken(Pin) | too_many | unknown(PinName)
+
+pub PinRefusal is Shown {
+  fn text(self) -> Text {
+    match self {
+      :name_taken(pin) => "there's already a pin named {pin.name}, on {pin.stretch}"
+      :too_many => "there are already {max_pins} pins, which is all that a ring has room for"
+      :unknown(name) => "there's no pin named {name}"
+    }
+  }
+}
+
+pub type Pins { pub readonly all: List<Pin> = [] } where all.size <= max_pins
+
+pub Pins is Equal
+
+pub fn Pins.new() -> Pins { Pins {} }
+
+pub fn Pins.protects(self, number: Int) -> Bool {
+  claim result == any pin in @all { pin.stretch.first <= number <= pin.stretch.last }
+
+  @all.any(pin => pin.stretch.has(number))
+}
+
+pub fn Pins.named(self, name: PinName) -> Pin fails PinRefusal {
+  @all.first_where(pin => pin.name == name) else fail :unknown(name)
+}
+
+// Adding the same pin again succeeds, so that it's safe to repeat a command whose answer was lost.
+pub fn Pins.add(edit self, pin: Pin) fails PinRefusal {
+  claim if succeeds { @all.has(pin) } else { @all == old @all }
+  claim every earlier in old @all { @all.has(earlier) }
+
+  if @all.first_where(other => other.name == pin.name) is some(other) {
+    if other == pin { return }
+    fail :name_taken(other)
+  }
+
+  if @all.size == max_pins { fail :too_many }
+  @all.push(pin)
+}
+
+pub fn Pins.release(edit self, name: PinName) fails PinRefusal {
+  claim succeeds == (old @all).any(pin => pin.name == name)
+  claim @all == (old @all).filter(pin => pin.name != name)
+
+  if not @all.any(pin => pin.name == name) { fail :unknown(name) }
+  @all.retain(pin => pin.name != name)
+}

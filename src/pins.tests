@@ -1,0 +1,36 @@
+fn pin(name: PinName, first: Number, last: Number) -> Pin {
+  Pin { name, stretch: Stretch { first, last } }
+}
+
+fn protected(pins: Pins) -> List<Int> { [1, 2, 3, 4, 5, 6, 7].filter(n => pins.protects(n)) }
+
+test "an event stays protected until its last pin is released" {
+  var pins = Pins()
+  pins.add(pin("a", 2, 4))
+  pins.add(pin("b", 4, 6))
+  expect protected(pins) == [2, 3, 4, 5, 6]
+
+  pins.release("a")
+  expect protected(pins) == [4, 5, 6]
+  expect pins.release("a") fails :unknown("a")
+  expect pins.named("a") fails :unknown("a")
+  expect pins.named("b") == pin("b", 4, 6)
+}
+
+test "a pin can be repeated, but not moved" {
+  var pins = Pins()
+  pins.add(pin("a", 2, 4))
+  pins.add(pin("a", 2, 4))
+  expect pins.add(pin("a", 2, 5)) fails :name_taken(_)
+  expect pins.all == [pin("a", 2, 4)]
+}
+
+test "a full set of pins takes a repeat, and a new pin only after a release" {
+  var pins = Pins()
+  for n in 1..=100 { pins.add(pin("p{n}", n, n)) }
+  pins.add(pin("p1", 1, 1))
+  expect pins.add(pin("more", 1, 1)) fails :too_many
+
+  pins.release("p7")
+  expect pins.add(pin("more", 1, 1)) succeeds
+}
