@@ -1,0 +1,93 @@
+// The header of the ring file, which holds its capacity and its pins. The file has two copies, and
+// they're written one at a time, so a crash always leaves one whole. Numbers are little-endian.
+//
+//   offset  size
+//        0     8  "RINGLOG1"
+//        8     4  CRC-32C of the rest of the header
+//       12     4  the generation, which is one more than the other copy's was, and wraps around
+//       16     4  how many events the ring holds
+//       20     4  how many pins there are
+//       24        80 bytes for each pin, and then zeros
+//
+// A pin has its first and last numbers in 8 bytes each, the size of its name in 4, and the name.
+must only panic explicitly
+
+import crc
+import ./pins { Pin, PinName, Pins, Stretch }
+import ./slots { Number }
+
+pub const header_size = 8192
+const signature = "RINGLOG1"
+const pins_offset = 24
+const pin_size = 80
+const name_offset = 20
+
+// There's one more slot than the ring holds events, and each slot's index has to fit in 32 bits.
+pub type Capacity = Int where 1 <= it <= 0xffff_ffff
+
+pub data Header { generation: u32, capacity: Capacity, pins: Pins }
+
+pub type Side = first | second
+
+pub fn Side.other(self) -> Side {
+  if self == :first { :second } else { :first }
+}
+
+// The header that's in force, and the copy that it came from. It's mirrored if the other copy is
+// whole and says the same.
+pub data Current { header: Header, side: Side, is_mirrored: Bool }
+
+// Chooses between the two copies, each of which is none if it's half-written or damaged.
+pub fn current(first: Header?, second: Header?) -> Current? {
+  claim (result is none) == (first is none and second is none)
+
+  a = first else return Current { header: try second, side: :second, is_mirrored: false }
+  b = second else return Current { header: a, side: :first, is_mirrored: false }
+  is_mirrored = a.capacity == b.capacity and a.pins == b.pins
+  if i32.wrap(b.generation -% a.generation) > 0 {
+    Current { header: b, side: :second, is_mirrored }
+  } else {
+    Current { header: a, side: :first, is_mirrored }
+  }
+}
+
+pub fn encode(header: Header) -> [u8; header_size] {
+  var bytes = [u8(0); header_size]
+  bytes[..8].copy_from(signature)
+  bytes.store_le32(12, header.generation)
+  bytes.store_le32(16, u32(header.capacity))
+  bytes.store_le32(20, u32(header.pins.all.size))
+  for i, pin in header.pins.all {
+    at = pins_offset + i * pin_size
+    bytes.store_le64(at, u64(pin.stretch.first))
+    bytes.store_le64(at + 8, u64(pin.stretch.last))
+    bytes.store_le32(at + 16, u32(pin.name.size))
+    bytes[at + name_offset..at + name_offset + pin.name.size].copy_from(pin.name)
+  }
+
+  bytes.store_le32(8, crc.crc32c(0, bytes[12..]))
+  bytes
+}
+
+// Returns none if the bytes are half-written, damaged or not a ring file's.
+pub fn decode(bytes: [u8]) -> Header? {
+  if bytes.size != header_size or not bytes.starts_with(signature) { return none }
+  if bytes.load_le32(8) != crc.crc32c(0, bytes[12..]) { return none }
+
+  var all = Pins()
+  for i in 0..Int(bytes.load_le32(20)) {
+    at = pins_offset + i * pin_size
+    all.add(try decode_pin(try bytes.slice(at, at + pin_size))) catch _ { return none }
+  }
+
+  capacity = try Capacity.of(bytes.load_le32(16))
+  Header { generation: bytes.load_le32(12), capacity, pins: all }
+}
+
+fn decode_pin(bytes: [u8]) -> Pin? {
+  first = try Number.of(try bytes.le64(0))
+  last = try Number.of(try bytes.le64(8))
+  if not 1 <= first <= last { return none }
+  name = try bytes.slice(name_offset, name_offset + Int(try bytes.le32(16)))
+  Pin { name: try PinName.of(try name.utf8()), stretch: Stretch { first, last } }
+}

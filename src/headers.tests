@@ -1,0 +1,73 @@
+import codec
+
+fn header(generation: u32, names: [PinName]) -> Header {
+  var all = Pins()
+  for i, name in names {
+    all.add(Pin { name, stretch: Stretch { first: i + 1, last: i + 3 } }) catch e { panic("{e}") }
+  }
+
+  Header { generation, capacity: 9, pins: all }
+}
+
+// Files outlive releases, so these bytes must never change.
+test "the layout, worked by hand" {
+  bytes = encode(header(5, ["hi"]))
+  expect bytes[..8] == "RINGLOG1".bytes
+  expect codec.hex(bytes[8..24]) == "03704464" + "05000000" + "09000000" + "01000000"
+  expect codec.hex(bytes[24..46]) == "0100000000000000" + "0300000000000000" + "02000000" + "6869"
+  expect bytes[46..].all(byte => byte == 0)
+}
+
+test "a header reads back as it was written" (
+  generation: u32,
+  capacity: Capacity,
+  some_pins: [Pin],
+) {
+  var all = Pins()
+
+  // One whose name is taken is left out.
+  for pin in some_pins {
+    all.add(pin) catch _ {}
+  }
+
+  written = Header { generation, capacity, pins: all }
+  expect decode(encode(written)) == written
+}
+
+test "the most pins, with the longest names, read back" {
+  written = header(1, List.filled_by(pins.max_pins, i => PinName(i.zero_pad(pins.max_name_bytes))))
+  expect decode(encode(written)) == written
+}
+
+test "a change to any byte is noticed" {
+  var bytes = encode(header(5, ["a", "b"]))
+  for at in 0..header_size {
+    bytes[at] ^= 0x10
+    expect decode(bytes) is none
+    bytes[at] ^= 0x10
+  }
+}
+
+test "an impossible field is noticed, even under a right checksum" {
+  var bytes = encode(header(5, ["hi"]))
+  (at, byte) = each((16, 0), (23, 0xff), (24, 0), (24, 4), (39, 0xff), (40, 61), (44, 0x20))
+  bytes[at] = u8(byte)
+  bytes.store_le32(8, crc.crc32c(0, bytes[12..]))
+  expect decode(bytes) is none
+}
+
+test "the later copy is in force, even where the generation wraps around" {
+  generation = each(u32(0), 0x7fff_ffff, 0xffff_ffff)
+  earlier = header(generation, [])
+  later = header(generation +% 1, ["a"])
+  expect current(earlier, later) == Current { header: later, side: :second, is_mirrored: false }
+  expect current(later, earlier) == Current { header: later, side: :first, is_mirrored: false }
+}
+
+test "one whole copy is enough, and it takes two that agree to be mirrored" {
+  whole = header(2, ["a"])
+  expect current(whole, none) == Current { header: whole, side: :first, is_mirrored: false }
+  expect current(none, whole) == Current { header: whole, side: :second, is_mirrored: false }
+  expect current(none, none) is none
+  expect current(header(1, ["a"]), whole)?.is_mirrored == true
+}
