@@ -1,0 +1,82 @@
+// The ring file: two copies of the header, and then the slots. This is the only module that
+// touches it. Readers share the file's lock, and a writer has it alone.
+import io
+import ./headers { Capacity, Current, Header, Side, header_size }
+import ./pins { Pins }
+import ./ring { Ending, Ring, Survey }
+import ./slots { Record, SlotIndex, slot_size }
+
+const slots_per_read = 512
+
+pub type Unusable = no_header | wrong_size(actual: Int, expected: Int) | inconsistent
+
+pub Unusable is Shown {
+  fn text(self) -> Text {
+    match self {
+      :no_header => "it isn't a ring file, or both copies of its header are damaged"
+      :wrong_size(actual, expected) => "it has {actual} bytes, and should have {expected}"
+      :inconsistent => "its slots and its pins contradict each other"
+    }
+  }
+}
+
+fn header_offset(side: Side) -> Int {
+  if side == :first { 0 } else { header_size }
+}
+
+fn slot_offset(index: Int) -> Int { 2 * header_size + index * slot_size }
+fn file_size(capacity: Capacity) -> Int { slot_offset(capacity + 1) }
+
+// Makes an empty ring, whole or not at all. Every slot is written, so the disk's space is claimed
+// now.
+pub fn create(path: Path, capacity: Capacity) {
+  // A save replaces whatever has the name, so first claim that with an empty file. One that a crash
+  // has left is taken over. Look by name, as the last holder of the lock may have saved over it.
+  placeholder = io.open_to_write(path, durable: false)
+  placeholder.lock()
+  if not (io.stat(path) is some(found) and found.kind is :file and found.size == 0) {
+    fail io.error(path, :exists)
+  }
+
+  io.save_with(path, add => {
+    add(headers.encode(Header { generation: 0, capacity, pins: Pins() }))
+    add(headers.encode(Header { generation: 1, capacity, pins: Pins() }))
+    add(slots.encode(:end(ring.start), 0))
+    for index in 1..=capacity { add(slots.encode(:blank, SlotIndex(index))) }
+  })
+}
+
+// Returns the ring's state, and changes nothing.
+pub fn inspect(path: Path) -> Ring {
+  file = io.open(path)
+  file.lock(shared: true)
+  scan(file, read_header(file).header).0
+}
+
+fn read_header(file: io.File) -> Current {
+  current =
+    headers.current(read_copy(file, :first), read_copy(file, :second)) else fail Unusable.no_header
+  (actual, expected) = (file.size(), file_size(current.header.capacity))
+  if actual != expected { fail Unusable.wrong_size(actual, expected) }
+  current
+}
+
+fn read_copy(file: io.File, side: Side) -> Header? {
+  headers.decode(try file.read_exact(header_offset(side), header_size))
+}
+
+// Reads every slot, and works out from them where the log stands.
+fn scan(file: io.File, header: Header) -> (Ring, Ending) {
+  slot_count = header.capacity + 1
+  var survey = Survey(), buffer = List.filled(min(slots_per_read, slot_count) * slot_size, u8(0))
+  for first in 0..slot_count by slots_per_read {
+    count = min(slots_per_read, slot_count - first)
+    edit piece = buffer[..count * slot_size]
+    if file.read_at(slot_offset(first), edit piece) < piece.size { fail file.error(:changed) }
+    for i in 0..count {
+      survey.add(slots.decode(piece[i * slot_size..(i + 1) * slot_size], SlotIndex(first + i)))
+    }
+  }
+
+  ring.recover(survey, header.pins) catch _ { fail Unusable.inconsistent }
+}
