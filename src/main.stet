@@ -1,34 +1,69 @@
 // The ringlog command. It reads the command line, calls the store and prints the answer.
 import cli
 import io
+import printf
 import system
+import ./events { Equipment, Event, Word }
 import ./headers { Capacity }
-import ./ring { Ring }
+import ./ring
+import ./slots { max_number }
 import ./store
 
 // Logs an interlocking's signal and points changes in a circular file of fixed size.
 type Command =
   | create(file: cli.File, CreateOptions)  // make an empty ring file
-  | status(file: cli.File)                 // show what the ring holds, and its pins
+  // log a change, and print its number once it's on the disk
+  | append(file: cli.File, equipment: Equipment, name: Word, state: Word, AppendOptions)
+  | read(file: cli.File, ReadOptions)  // print events, oldest first
+  | status(file: cli.File)             // show what the ring holds, and its pins
 
 data CreateOptions {
   events: Capacity,  // how many events it holds, at 512 bytes each
 }
 
+data AppendOptions {
+  at: Moment?,  // when it happened, as in 2027-01-06T09:30:00Z, if that wasn't now
+}
+
+data ReadOptions {
+  from: EventNumber?,  // the first event to print
+  to: EventNumber?,    // the last event to print
+} where (from else 1) <= (to else max_number), "--from is after --to"
+
+type EventNumber = Int where 1 <= it <= max_number
+
 Command is cli.Cli
+AppendOptions is cli.Cli { at as "--at TIME" }
+ReadOptions is cli.Cli { from as "--from NUMBER", to as "--to NUMBER" }
 CreateOptions is cli.Cli { events as "--events COUNT" }
 
+const exit_refused: u8 = 1
 const exit_failed: u8 = 2
 const exit_damaged: u8 = 3
 
 fn run(command: Command) {
   match command {
     :create(file, options) => store.create(file.path(), options.events)
-    :status(file) => print_status(store.inspect(file.path()))
+    :append(file, equipment, name, state, options) => {
+      event = Event { at: options.at else Clock.now(), equipment, name, state }
+      Console.print("{store.append(file.path(), event.payload())}")
+    }
+    :read(file, options) => print_events(file.path(), options)
+    :status(file) => print_status(file.path())
   }
 }
 
-fn print_status(state: Ring) {
+fn print_events(path: Path, options: ReadOptions) {
+  (from, to) = (options.from else 1, options.to else max_number)
+  (_, entries) = store.read(path, number => from <= number <= to)
+  for entry in entries {
+    // The file may have come from someone else.
+    Console.print("{entry.number} {printf.replace_control_chars(entry.payload.utf8_lossy())}")
+  }
+}
+
+fn print_status(path: Path) {
+  (state, _) = store.read(path, _ => false)
   Console.print("capacity {state.slots.size - 1}")
   Console.print("events {state.numbers().size}")
   Console.print("next {state.position.newest + 1}")
@@ -42,6 +77,7 @@ fn main() -> u8 {
   command = cli.read<Command>("ringlog") catch e { return cli.report(e) }
   run(command) catch e {
     return match e {
+      ring.Refusal(reason) => report(exit_refused, "{reason}")
       io.Error(error) => report(exit_failed, error.unquoted())
       store.Unusable(reason) => report(exit_damaged, "the file can't be used: {reason}")
     }

@@ -19,6 +19,24 @@ fn failure(exit_code: u8, message: Str) -> CommandResult {
 
 fn ring_bytes() -> List<u8> { read_file_bytes("ring") else panic("there's no ring file") }
 
+// Each event's name has its number, so a test can tell that it came back with the right text.
+fn append_command(number: Int) -> Text {
+  "append ring signal S{number} red --at 2027-01-06T09:30:00Z"
+}
+
+fn lines_for(numbers: [Int]) -> Text {
+  numbers.map(number => "{number} 2027-01-06T09:30:00.000Z signal S{number} red\n").join("")
+}
+
+fn append_events(first: Int, last: Int) {
+  for number in first..=last { expect output_of(append_command(number)) == "{number}\n" }
+}
+
+fn create_ring(capacity: Int, events: Int) {
+  _ = output_of("create ring --events {capacity}")
+  append_events(1, events)
+}
+
 test "a new ring is empty, and has its full size" with scenarios {
   with_tool(() => {
     expect output_of("create ring --events 600") == ""
@@ -62,5 +80,60 @@ test "a file that's missing, foreign or cut short is refused" with scenarios {
     write_file("ring", ring_bytes()[..18000])
     expect run_command("status ring")
       == failure(3, "the file can't be used: it has 18000 bytes, and should have 18432")
+  })
+}
+
+test "events are read in order, and the oldest give way once the ring is full" with scenarios {
+  with_tool(() => {
+    create_ring(3, events: 3)
+    size = ring_bytes().size
+    expect output_of("read ring") == lines_for([1, 2, 3])
+
+    append_events(4, 9)
+    expect output_of("read ring") == lines_for([7, 8, 9])
+    expect output_of("status ring") == "capacity 3\nevents 3\nnext 10\n"
+    expect ring_bytes().size == size
+  })
+}
+
+test "read can be limited to a stretch" with scenarios {
+  with_tool(() => {
+    create_ring(4, events: 6)
+    expect output_of("read ring --from 4 --to 5") == lines_for([4, 5])
+    expect output_of("read ring --from 6") == lines_for([6])
+    expect output_of("read ring --to 3") == lines_for([3])
+    expect output_of("read ring --from 7") == ""
+    expect run_command("read ring --from 5 --to 4").exit_code == 2
+  })
+}
+
+test "an event gets the clock's time, which doesn't decide its order" with scenarios {
+  with_tool(() => {
+    create_ring(4, events: 0)
+    _ = output_of("append ring points P4 reverse")
+    append_events(2, 2)
+    [first, second] = output_of("read ring").lines() else panic("expected two events")
+    expect first.starts_with("1 2027-03-01T09:0") and first.ends_with("Z points P4 reverse")
+    expect "{second}\n" == lines_for([2])
+  })
+}
+
+test "an event that isn't well formed is refused, and so is a missing ring" with scenarios {
+  with_tool(() => {
+    create_ring(4, events: 0)
+    for event in [
+      "gate G1 up",
+      "signal S1",
+      "signal 'S 1' red",
+      "signal S1 ''",
+      "signal S1 {"x".repeat(201)}",
+      "signal S1 red --at noon",
+    ] {
+      expect run_command("append ring {event}").exit_code == 2
+    }
+
+    expect output_of("read ring") == ""
+    expect run_command("append other signal S1 red") == failure(2, "other: no such file or folder")
+    expect read_file("other") is none
   })
 }

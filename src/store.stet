@@ -4,7 +4,7 @@ import io
 import ./headers { Capacity, Current, Header, Side, header_size }
 import ./pins { Pins }
 import ./ring { Ending, Ring, Survey }
-import ./slots { Record, SlotIndex, slot_size }
+import ./slots { Number, Payload, Record, SlotIndex, slot_size }
 
 const slots_per_read = 512
 
@@ -46,11 +46,60 @@ pub fn create(path: Path, capacity: Capacity) {
   })
 }
 
-// Returns the ring's state, and changes nothing.
-pub fn inspect(path: Path) -> Ring {
+pub data Entry { number: Number, payload: Payload }
+
+// Returns the ring's state, and the wanted events in order. It changes nothing, even after a crash.
+// They're gathered in memory, so that whoever is slow to take them doesn't hold up the writers.
+pub fn read(path: Path, is_wanted: fn(Number) -> Bool) -> (Ring, List<Entry>) {
   file = io.open(path)
   file.lock(shared: true)
-  scan(file, read_header(file).header).0
+  var found = List<(SlotIndex, Entry)>()
+  (state, _) = scan(file, read_header(file).header, (index, number, payload) => {
+    if is_wanted(number) { found.push((index, Entry { number, payload })) }
+  })
+
+  // The spare slot may still have an event that has been given up.
+  var entries = List<Entry>()
+  for (index, entry) in take found {
+    if state.slots[index] == :event(entry.number) { entries.push(entry) }
+  }
+
+  entries.sort_by_int(entry => entry.number)
+  (state, entries)
+}
+
+// Returns the event's number, once it's on the disk.
+pub fn append(path: Path, payload: Payload) -> Number {
+  var writer = Writer.open(path)
+  writer.write_event(payload)
+  writer.write_end()
+  writer.state.position.newest
+}
+
+// One turn at changing the file. It holds the lock until it's dropped.
+type Writer { file: io.File, state: Ring }
+
+fn Writer.open(path: Path) -> Writer {
+  file = io.open_to_write(path, create: false)
+  file.lock()
+  (state, _) = scan(file, read_header(file).header, (_, _, _) => {})
+  Writer { file, state }
+}
+
+fn Writer.write_event(edit self, payload: Payload) {
+  index = @state.position.spare
+  _ = @state.advance()
+  @write_slot(index, :event(@state.position, payload))
+}
+
+// Once this is on the disk, damage to the newest event can't be mistaken for a write that was cut
+// short. So an event is acknowledged only after it.
+fn Writer.write_end(self) { @write_slot(@state.position.spare, :end(@state.position)) }
+
+// Each write is synced before the next begins, so at most one can be cut short.
+fn Writer.write_slot(self, index: SlotIndex, record: Record) {
+  @file.write_at(slot_offset(index), slots.encode(record, index))
+  @file.sync()
 }
 
 fn read_header(file: io.File) -> Current {
@@ -65,8 +114,9 @@ fn read_copy(file: io.File, side: Side) -> Header? {
   headers.decode(try file.read_exact(header_offset(side), header_size))
 }
 
-// Reads every slot, and works out from them where the log stands.
-fn scan(file: io.File, header: Header) -> (Ring, Ending) {
+// Reads every slot, and works out from them where the log stands. `visit` is passed each whole
+// event.
+fn scan(file: io.File, header: Header, visit: fn(SlotIndex, Number, Payload)) -> (Ring, Ending) {
   slot_count = header.capacity + 1
   var survey = Survey(), buffer = List.filled(min(slots_per_read, slot_count) * slot_size, u8(0))
   for first in 0..slot_count by slots_per_read {
@@ -74,7 +124,10 @@ fn scan(file: io.File, header: Header) -> (Ring, Ending) {
     edit piece = buffer[..count * slot_size]
     if file.read_at(slot_offset(first), edit piece) < piece.size { fail file.error(:changed) }
     for i in 0..count {
-      survey.add(slots.decode(piece[i * slot_size..(i + 1) * slot_size], SlotIndex(first + i)))
+      index = SlotIndex(first + i)
+      record = slots.decode(piece[i * slot_size..(i + 1) * slot_size], index)
+      if record is some(:event(position, payload)) { visit(index, position.newest, payload) }
+      survey.add(record)
     }
   }
 

@@ -1,0 +1,18 @@
+// A change that the interlocking made, and the line of text that's logged for it.
+import time
+import ./slots { Payload }
+import ./words
+
+pub type Equipment = signal | points
+
+// A name or a state. Each railway has its own, so any word will do. Two have to fit in a slot.
+pub type Word = Text
+  where it.size <= 200 and words.is_word(it), "must be one word of at most 200 bytes"
+
+// `at` is only a label. Events are ordered by their numbers, since a clock can be set back.
+pub data Event { at: Moment, equipment: Equipment, name: Word, state: Word }
+
+// Events are stored as text, so that they can be read from a wrecked file without this program.
+pub fn Event.payload(self) -> Payload {
+  "{time.format(@at)} {@equipment.name} {@name} {@state}".into_bytes()
+}
