@@ -137,3 +137,30 @@ test "an event that isn't well formed is refused, and so is a missing ring" with
     expect read_file("other") is none
   })
 }
+
+test "an append that's killed halfway through any write leaves the old events or the new"
+    with scenarios {
+  with_tool(() => {
+    create_ring(3, events: 4)  // The next event wraps around to the first slot.
+    before = ring_bytes()
+    append_events(5, 5)
+    after = ring_bytes()
+
+    // The event goes in the first slot, and then the end marker in the second.
+    written = each(1, 4, 12, 30, 60, 512, 513, 516, 530, 560)
+    write_file("ring", concat([after[..16384 + written], before[16384 + written..]]))
+    newest = if written < 512 { 4 } else { 5 }
+    expect output_of("read ring") == lines_for([newest - 2, newest - 1, newest])
+
+    append_events(newest + 1, newest + 1)
+    expect output_of("read ring") == lines_for([newest - 1, newest, newest + 1])
+  })
+}
+
+test "whatever fails, an append happens whole or not at all" with scenarios {
+  with_tool(() => {
+    events = each(0, 2, 3)
+    create_ring(2, events)
+    check_all_or_nothing(append_command(events + 1), reads: ["read ring", "status ring"])
+  })
+}

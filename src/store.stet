@@ -82,8 +82,22 @@ type Writer { file: io.File, state: Ring }
 fn Writer.open(path: Path) -> Writer {
   file = io.open_to_write(path, create: false)
   file.lock()
-  (state, _) = scan(file, read_header(file).header, (_, _, _) => {})
-  Writer { file, state }
+  (state, ending) = scan(file, read_header(file).header, (_, _, _) => {})
+  writer = Writer { file, state }
+
+  io.sync_parent(path)  // Whoever created the file may have been killed before its name was safe.
+  if ending == :unconfirmed { writer.rewrite_newest() }
+  if ending != :marked { writer.write_end() }
+  writer
+}
+
+// A sync alone wouldn't do. If the last run's sync failed, the event reads back from memory, but
+// no later sync saves it. It wasn't acknowledged, so nothing is lost if this write is cut short.
+fn Writer.rewrite_newest(self) {
+  found = @state.slots.find(:event(@state.position.newest)) else panic("the scan found this event")
+  index = SlotIndex(found)
+  bytes = @file.read_exact(slot_offset(index), slot_size) else fail @file.error(:changed)
+  @write_slot(index, slots.decode(bytes, index) else fail @file.error(:changed))
 }
 
 fn Writer.write_event(edit self, payload: Payload) {
