@@ -4,7 +4,7 @@
 //   offset  size
 //        0     8  "RINGLOG1"
 //        8     4  CRC-32C of the rest of the header
-//       12     4  the generation, which is one more than the other copy's was, and wraps around
+//       12     4  the generation, which goes up with each write of either copy, and wraps around
 //       16     4  how many events the ring holds
 //       20     4  how many pins there are
 //       24        80 bytes for each pin, and then zeros
@@ -33,21 +33,28 @@ pub fn Side.other(self) -> Side {
   if self == :first { :second } else { :first }
 }
 
-// The header that's in force, and the copy that it came from. It's mirrored if the other copy is
-// whole and says the same.
-pub data Current { header: Header, side: Side, is_mirrored: Bool }
+// The header that's in force. It's mirrored if both copies are whole and say the same.
+//
+// `weaker` is the copy to write first, because the other is known to be on the disk. That's the
+// broken one if there is one. Otherwise it's the later one, since its sync may never have finished.
+pub data Current { header: Header, weaker: Side, is_mirrored: Bool }
 
 // Chooses between the two copies, each of which is none if it's half-written or damaged.
 pub fn current(first: Header?, second: Header?) -> Current? {
   claim (result is none) == (first is none and second is none)
 
-  a = first else return Current { header: try second, side: :second, is_mirrored: false }
-  b = second else return Current { header: a, side: :first, is_mirrored: false }
+  // The only whole copy is never the first to be overwritten.
+  claim if result is some(chosen) {
+    (if chosen.weaker == :first { second } else { first }) is not none
+  }
+
+  a = first else return Current { header: try second, weaker: :first, is_mirrored: false }
+  b = second else return Current { header: a, weaker: :second, is_mirrored: false }
   is_mirrored = a.capacity == b.capacity and a.pins == b.pins
   if i32.wrap(b.generation -% a.generation) > 0 {
-    Current { header: b, side: :second, is_mirrored }
+    Current { header: b, weaker: :second, is_mirrored }
   } else {
-    Current { header: a, side: :first, is_mirrored }
+    Current { header: a, weaker: :first, is_mirrored }
   }
 }
 

@@ -60,14 +60,14 @@ test "the later copy is in force, even where the generation wraps around" {
   generation = each(u32(0), 0x7fff_ffff, 0xffff_ffff)
   earlier = header(generation, [])
   later = header(generation +% 1, ["a"])
-  expect current(earlier, later) == Current { header: later, side: :second, is_mirrored: false }
-  expect current(later, earlier) == Current { header: later, side: :first, is_mirrored: false }
+  expect current(earlier, later) == Current { header: later, weaker: :second, is_mirrored: false }
+  expect current(later, earlier) == Current { header: later, weaker: :first, is_mirrored: false }
 }
 
 test "one whole copy is enough, and it takes two that agree to be mirrored" {
   whole = header(2, ["a"])
-  expect current(whole, none) == Current { header: whole, side: :first, is_mirrored: false }
-  expect current(none, whole) == Current { header: whole, side: :second, is_mirrored: false }
+  expect current(whole, none) == Current { header: whole, weaker: :second, is_mirrored: false }
+  expect current(none, whole) == Current { header: whole, weaker: :first, is_mirrored: false }
   expect current(none, none) is none
   expect current(header(1, ["a"]), whole)?.is_mirrored == true
 }

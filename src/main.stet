@@ -5,6 +5,7 @@ import printf
 import system
 import ./events { Equipment, Event, Word }
 import ./headers { Capacity }
+import ./pins { Pin, PinName, Stretch }
 import ./ring
 import ./slots { max_number }
 import ./store
@@ -15,7 +16,10 @@ type Command =
   // log a change, and print its number once it's on the disk
   | append(file: cli.File, equipment: Equipment, name: Word, state: Word, AppendOptions)
   | read(file: cli.File, ReadOptions)  // print events, oldest first
-  | status(file: cli.File)             // show what the ring holds, and its pins
+  // keep the events from FIRST to LAST until the pin is released
+  | pin(file: cli.File, name: PinName, first: EventNumber, last: EventNumber)
+  | release(file: cli.File, name: PinName)  // remove a pin
+  | status(file: cli.File)                  // show what the ring holds, and its pins
 
 data CreateOptions {
   events: Capacity,  // how many events it holds, at 512 bytes each
@@ -49,6 +53,11 @@ fn run(command: Command) {
       Console.print("{store.append(file.path(), event.payload())}")
     }
     :read(file, options) => print_events(file.path(), options)
+    :pin(file, name, first, last) => {
+      if first > last { fail cli.invalid("ringlog", "FIRST is after LAST") }
+      store.pin(file.path(), Pin { name, stretch: Stretch { first, last } })
+    }
+    :release(file, name) => store.release(file.path(), name)
     :status(file) => print_status(file.path())
   }
 }
@@ -67,6 +76,8 @@ fn print_status(path: Path) {
   Console.print("capacity {state.slots.size - 1}")
   Console.print("events {state.numbers().size}")
   Console.print("next {state.position.newest + 1}")
+  Console.print("pinned {state.numbers().count(number => state.pins.protects(number))}")
+  for pin in state.pins.all { Console.print("pin {pin.name} {pin.stretch}") }
 }
 
 fn report(exit_code: u8, message: Str) -> u8 {
@@ -78,6 +89,10 @@ fn main() -> u8 {
   run(command) catch e {
     return match e {
       ring.Refusal(reason) => report(exit_refused, "{reason}")
+      pins.PinRefusal(reason) => report(exit_refused, "{reason}")
+      store.NotHeld(refusal) =>
+        report(exit_refused, "nothing was pinned, since the ring doesn't hold {refusal.missing}")
+      cli.Error(error) => cli.report(error)
       io.Error(error) => report(exit_failed, error.unquoted())
       store.Unusable(reason) => report(exit_damaged, "the file can't be used: {reason}")
     }

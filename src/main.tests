@@ -40,7 +40,7 @@ fn create_ring(capacity: Int, events: Int) {
 test "a new ring is empty, and has its full size" with scenarios {
   with_tool(() => {
     expect output_of("create ring --events 600") == ""
-    expect output_of("status ring") == "capacity 600\nevents 0\nnext 1\n"
+    expect output_of("status ring") == "capacity 600\nevents 0\nnext 1\npinned 0\n"
     expect ring_bytes().size == 16384 + 601 * 512
     expect run_command("create other --events 0").exit_code == 2
   })
@@ -91,7 +91,7 @@ test "events are read in order, and the oldest give way once the ring is full" w
 
     append_events(4, 9)
     expect output_of("read ring") == lines_for([7, 8, 9])
-    expect output_of("status ring") == "capacity 3\nevents 3\nnext 10\n"
+    expect output_of("status ring") == "capacity 3\nevents 3\nnext 10\npinned 0\n"
     expect ring_bytes().size == size
   })
 }
@@ -162,5 +162,80 @@ test "whatever fails, an append happens whole or not at all" with scenarios {
     events = each(0, 2, 3)
     create_ring(2, events)
     check_all_or_nothing(append_command(events + 1), reads: ["read ring", "status ring"])
+  })
+}
+
+test "pinned events outlast any number of laps, and go first once they're released" with scenarios {
+  with_tool(() => {
+    create_ring(4, events: 4)
+    expect output_of("pin ring spad-7 2 3") == ""
+    append_events(5, 15)
+    expect output_of("read ring") == lines_for([2, 3, 14, 15])
+    expect output_of("status ring") == "capacity 4\nevents 4\nnext 16\npinned 2\npin spad-7 2-3\n"
+
+    expect output_of("release ring spad-7") == ""
+    expect output_of("read ring") == lines_for([2, 3, 14, 15])
+    append_events(16, 16)
+    expect output_of("read ring") == lines_for([3, 14, 15, 16])
+  })
+}
+
+test "a ring whose events are all pinned refuses more, until a release" with scenarios {
+  with_tool(() => {
+    create_ring(2, events: 3)
+    _ = output_of("pin ring a 2 3")
+    _ = output_of("pin ring b 2 2")
+    before = ring_bytes()
+    expect run_command(append_command(4))
+      == failure(1, "the ring is full: every event in it is pinned. Release a pin to make room")
+    expect ring_bytes() == before
+
+    _ = output_of("release ring a")
+    append_events(4, 4)
+    expect output_of("read ring") == lines_for([2, 4])
+  })
+}
+
+test "a pin or a release that can't be honored is refused, and changes nothing" with scenarios {
+  with_tool(() => {
+    create_ring(3, events: 5)
+    _ = output_of("pin ring a 3 4")
+    _ = output_of("pin ring a 3 4")
+    before = ring_bytes()
+    expect run_command("pin ring b 1 4")
+      == failure(1, "nothing was pinned, since the ring doesn't hold 1-2")
+    expect run_command("pin ring b 5 6")
+      == failure(1, "nothing was pinned, since the ring doesn't hold 6")
+    expect run_command("pin ring a 3 5") == failure(1, "there's already a pin named a, on 3-4")
+    expect run_command("release ring b") == failure(1, "there's no pin named b")
+    expect run_command("pin ring b 5 4").exit_code == 2
+    expect ring_bytes() == before
+  })
+}
+
+// Commands that may run at the same time, on a ring that holds 1 and 2 and has a pin on 2.
+table Change | arguments: Str {
+  append     | "append ring points P1 normal --at 2027-01-06T10:00:00Z"
+  pin        | "pin ring b 1 1"
+  release    | "release ring a"
+}
+
+fn create_pinned_ring() {
+  create_ring(2, events: 2)
+  _ = output_of("pin ring a 2 2")
+}
+
+test "whatever fails, a change among pins happens whole or not at all" with scenarios {
+  with_tool(() => {
+    create_pinned_ring()
+    check_all_or_nothing(each(Change.all).arguments, reads: ["read ring", "status ring"])
+  })
+}
+
+test "two commands at once act as if one ran after the other" with scenarios {
+  commands = Change.all.map(change => change.arguments) + ["read ring"]
+  with_tool(() => {
+    create_pinned_ring()
+    check_concurrent(each(commands), each(commands), reads: ["read ring", "status ring"])
   })
 }

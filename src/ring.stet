@@ -4,7 +4,7 @@
 // A ring has one more slot than it holds events. The extra one is the spare, and the next event is
 // written there, so a write that's cut short never takes an event with it. Each event names the
 // slot that becomes the spare after it.
-import ./pins { Pins }
+import ./pins { Pins, Stretch }
 import ./slots { Number, Position, Record, SlotIndex, max_number }
 
 pub type Slot = spare | blank | damaged | event(Number)
@@ -138,12 +138,30 @@ pub fn Ring.advance(edit self) -> Slot fails Refusal {
 }
 
 // Returns the numbers of the events that the ring holds, in order.
-pub fn Ring.numbers(self) -> List<Number> {
+pub fn Ring.numbers(self) -> List<Number> { numbers_in(@slots) }
+
+// Returns the first part of the stretch that the ring doesn't hold, or none if it holds it all.
+pub fn Ring.first_gap(self, stretch: Stretch) -> Stretch? { gaps(@numbers(), stretch).first() }
+
+fn numbers_in(slots: [Slot]) -> List<Number> {
   var numbers = List<Number>()
-  for slot in @slots {
+  for slot in slots {
     if slot is :event(number) { numbers.push(number) }
   }
 
   numbers.sort_by_int(number => number)
   numbers
+}
+
+// Returns the parts of the stretch that aren't among the sorted numbers.
+fn gaps(numbers: [Number], stretch: Stretch) -> List<Stretch> {
+  var missing = List<Stretch>(), next: Int = stretch.first
+  for number in numbers[numbers.partition_point(number => number < stretch.first)..] {
+    if number > stretch.last { break }
+    if number > next { missing.push(Stretch { first: next, last: number - 1 }) }
+    next = number + 1
+  }
+
+  if next <= stretch.last { missing.push(Stretch { first: next, last: stretch.last }) }
+  missing
 }

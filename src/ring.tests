@@ -1,4 +1,4 @@
-import ./pins { Pin, Stretch }
+import ./pins { Pin }
 
 fn event(number: Number, spare: SlotIndex) -> Record? {
   :event(Position { newest: number, overwritten: 0, spare }, [])
@@ -84,4 +84,19 @@ test "a spare that's outside the ring, pinned or the newest event is refused" {
   expect recovered([event(1, 2), :blank]) fails Inconsistent {}
   expect recovered([event(1, 1), event(2, 0)], pinned(1, 1)) fails Inconsistent {}
   expect recovered([event(1, 0), :blank]) fails Inconsistent {}
+}
+
+type SmallNumber = Int where 1 <= it <= 12
+
+test "gaps has just the numbers that are missing" (
+  held: [SmallNumber],
+  a: SmallNumber,
+  b: SmallNumber,
+) {
+  stretch = Stretch { first: min(a, b), last: max(a, b) }
+  missing = gaps(held.map(number => Number(number)).sorted(), stretch)
+  for number in 0..=13 {
+    is_missing = stretch.has(number) and not held.any(other => other == number)
+    expect missing.count(gap => gap.has(number)) == Int(is_missing)
+  }
 }

@@ -2,7 +2,7 @@
 // touches it. Readers share the file's lock, and a writer has it alone.
 import io
 import ./headers { Capacity, Current, Header, Side, header_size }
-import ./pins { Pins }
+import ./pins { Pin, PinName, Pins, Stretch }
 import ./ring { Ending, Ring, Survey }
 import ./slots { Number, Payload, Record, SlotIndex, slot_size }
 
@@ -76,19 +76,51 @@ pub fn append(path: Path, payload: Payload) -> Number {
   writer.state.position.newest
 }
 
-// One turn at changing the file. It holds the lock until it's dropped.
-type Writer { file: io.File, state: Ring }
+// A stretch can only be pinned if all of it is there, so that a pin never promises too much.
+pub data NotHeld { missing: Stretch }
 
+pub fn pin(path: Path, new_pin: Pin) {
+  var writer = Writer.open(path)
+  if writer.state.first_gap(new_pin.stretch) is some(missing) { fail NotHeld { missing } }
+  var pins = copy writer.state.pins
+  pins.add(new_pin)
+  writer.write_header(pins)
+}
+
+pub fn release(path: Path, name: PinName) {
+  var writer = Writer.open(path)
+  var pins = copy writer.state.pins
+  pins.release(name)
+  writer.write_header(pins)
+}
+
+// One turn at changing the file. It holds the lock until it's dropped.
+type Writer { file: io.File, current: Current, state: Ring }
+
+// First finishes whatever the last run left undone, so that nothing is built on a write that a
+// power cut could still take back.
 fn Writer.open(path: Path) -> Writer {
   file = io.open_to_write(path, create: false)
   file.lock()
-  (state, ending) = scan(file, read_header(file).header, (_, _, _) => {})
-  writer = Writer { file, state }
+  current = read_header(file)
+  (state, ending) = scan(file, current.header, (_, _, _) => {})
+  var writer = Writer { file, current, state }
 
   io.sync_parent(path)  // Whoever created the file may have been killed before its name was safe.
+  if not current.is_mirrored { writer.write_header(current.header.pins) }
   if ending == :unconfirmed { writer.rewrite_newest() }
   if ending != :marked { writer.write_end() }
   writer
+}
+
+// Writes both copies, so that damage to one loses no pin.
+fn Writer.write_header(edit self, pins: Pins) {
+  Current { header, weaker, .. } = copy @current
+  earlier = Header { ..header, pins, generation: header.generation +% 1 }
+  later = Header { ..earlier, generation: header.generation +% 2 }
+  @write(header_offset(weaker), headers.encode(earlier))
+  @write(header_offset(weaker.other()), headers.encode(later))
+  @current = Current { header: later, weaker: weaker.other(), is_mirrored: true }
 }
 
 // A sync alone wouldn't do. If the last run's sync failed, the event reads back from memory, but
@@ -110,9 +142,13 @@ fn Writer.write_event(edit self, payload: Payload) {
 // short. So an event is acknowledged only after it.
 fn Writer.write_end(self) { @write_slot(@state.position.spare, :end(@state.position)) }
 
-// Each write is synced before the next begins, so at most one can be cut short.
 fn Writer.write_slot(self, index: SlotIndex, record: Record) {
-  @file.write_at(slot_offset(index), slots.encode(record, index))
+  @write(slot_offset(index), slots.encode(record, index))
+}
+
+// Each write is synced before the next begins, so at most one can be cut short.
+fn Writer.write(self, offset: Int, bytes: [u8]) {
+  @file.write_at(offset, bytes)
   @file.sync()
 }
 

@@ -55,3 +55,48 @@ test "an event whose sync failed is saved again before the log builds on it" {
   Disk.restart(0)
   expect held() == [1, 2, 3, 4, 5, 6, 7, 8, 9]
 }
+
+fn pin_names() -> List<PinName> { read("ring", _ => false).0.pins.all.map(pin => pin.name) }
+
+// Enough pins to span several sectors, so that a header's write can be torn.
+fn add_many_pins() {
+  for n in 0..12 {
+    pin("ring", Pin { name: "old{n}", stretch: Stretch { first: 1, last: 1 } })
+  }
+}
+
+test "two power cuts in a row, as pins are saved, lose no pin that was acknowledged" {
+  create_with(capacity: 2, events: 2)
+  add_many_pins()
+  var acknowledged = pin_names()
+  for name in [PinName("a"), PinName("b")] {
+    before = pin_names()
+    Disk.power_loss_after = each(0..10)
+    {
+      pin("ring", Pin { name, stretch: Stretch { first: 2, last: 2 } })
+      acknowledged.push(name)
+    } catch io.Error(_) {}
+
+    Disk.restart(each(0..4))
+
+    // A pin that wasn't acknowledged may show after the first cut, and be gone after the second.
+    after = pin_names()
+    expect acknowledged.all(kept => after.has(kept))
+    expect after == before + [name] or after == before or after == acknowledged
+  }
+}
+
+test "a pin whose sync failed doesn't put an earlier pin at risk" {
+  create_with(capacity: 2, events: 2)
+  add_many_pins()
+  before = pin_names()
+  Disk.failing_changes = [each(2, 4)]  // The sync of one copy or the other.
+  expect pin("ring", Pin { name: "a", stretch: Stretch { first: 2, last: 2 } }) fails io.Error {
+    ..,
+  }
+
+  Disk.power_loss_after = each(0..10)
+  pin("ring", Pin { name: "b", stretch: Stretch { first: 2, last: 2 } }) catch io.Error(_) {}
+  Disk.restart(each(0..6))
+  expect pin_names().first_items(before.size) == before
+}
