@@ -6,7 +6,7 @@ import system
 import ./events { Equipment, Event, Word }
 import ./headers { Capacity }
 import ./pins { Pin, PinName, Stretch }
-import ./ring
+import ./ring { Ring }
 import ./slots { max_number }
 import ./store
 
@@ -64,11 +64,13 @@ fn run(command: Command) {
 
 fn print_events(path: Path, options: ReadOptions) {
   (from, to) = (options.from else 1, options.to else max_number)
-  (_, entries) = store.read(path, number => from <= number <= to)
+  (state, entries) = store.read(path, number => from <= number <= to)
   for entry in entries {
     // The file may have come from someone else.
     Console.print("{entry.number} {printf.replace_control_chars(entry.payload.utf8_lossy())}")
   }
+
+  fail_if_damaged(state)
 }
 
 fn print_status(path: Path) {
@@ -78,6 +80,26 @@ fn print_status(path: Path) {
   Console.print("next {state.position.newest + 1}")
   Console.print("pinned {state.numbers().count(number => state.pins.protects(number))}")
   for pin in state.pins.all { Console.print("pin {pin.name} {pin.stretch}") }
+  fail_if_damaged(state)
+}
+
+data Damage { slots: Int, lost: List<Stretch> }
+
+Damage is Shown {
+  fn text(self) -> Text {
+    lost = if @lost.is_empty() {
+      "none known"
+    } else {
+      @lost.map(stretch => "{stretch}").join(", ")
+    }
+
+    "the ring is damaged. Unreadable slots: {@slots}. Lost events: {lost}"
+  }
+}
+
+fn fail_if_damaged(state: Ring) {
+  damage = Damage { slots: state.slots.count(slot => slot is :damaged), lost: state.lost() }
+  if damage.slots > 0 or not damage.lost.is_empty() { fail damage }
 }
 
 fn report(exit_code: u8, message: Str) -> u8 {
@@ -94,6 +116,7 @@ fn main() -> u8 {
         report(exit_refused, "nothing was pinned, since the ring doesn't hold {refusal.missing}")
       cli.Error(error) => cli.report(error)
       io.Error(error) => report(exit_failed, error.unquoted())
+      Damage(damage) => report(exit_damaged, "{damage}")
       store.Unusable(reason) => report(exit_damaged, "the file can't be used: {reason}")
     }
   }

@@ -239,3 +239,77 @@ test "two commands at once act as if one ran after the other" with scenarios {
     check_concurrent(each(commands), each(commands), reads: ["read ring", "status ring"])
   })
 }
+
+fn slot_at(index: Int) -> Int { 16384 + index * 512 }
+
+fn flip_bit(at: Int) {
+  var bytes = ring_bytes()
+  bytes[at] ^= 1
+  write_file("ring", bytes)
+}
+
+fn damaged_read(numbers: [Int], slots: Int, lost: Str) -> CommandResult {
+  message = "the ring is damaged. Unreadable slots: {slots}. Lost events: {lost}"
+  CommandResult { ..failure(3, message), stdout: lines_for(numbers) }
+}
+
+test "a damaged event is left out and named, until its turn has passed" with scenarios {
+  with_tool(() => {
+    create_ring(3, events: 3)
+    flip_bit(slot_at(1) + 40)
+    expect run_command("read ring") == damaged_read([1, 3], slots: 1, lost: "2")
+    expect run_command("status ring").exit_code == 3
+
+    append_events(4, 4)  // The damaged slot is reused before any whole event is given up.
+    expect run_command("read ring") == damaged_read([1, 3, 4], slots: 0, lost: "2")
+    append_events(5, 6)
+    expect output_of("read ring") == lines_for([4, 5, 6])
+  })
+}
+
+test "damage to the newest event isn't taken for an interrupted write" with scenarios {
+  with_tool(() => {
+    create_ring(3, events: 5)
+    flip_bit(slot_at(0) + 40)
+    expect run_command("read ring") == damaged_read([3, 4], slots: 1, lost: "5")
+    append_events(6, 6)
+  })
+}
+
+test "what's left of a damaged pinned event is kept until the release" with scenarios {
+  with_tool(() => {
+    create_ring(3, events: 3)
+    _ = output_of("pin ring a 1 2")
+    flip_bit(slot_at(1) + 40)
+    remains = copy ring_bytes()[slot_at(1)..slot_at(2)]
+    append_events(4, 9)
+    expect ring_bytes()[slot_at(1)..slot_at(2)] == remains
+    expect run_command("read ring") == damaged_read([1, 9], slots: 1, lost: "2")
+
+    _ = output_of("release ring a")
+    append_events(10, 10)
+    expect output_of("read ring") == lines_for([1, 9, 10])
+  })
+}
+
+test "a pin survives damage to either header, which the next write mends" with scenarios {
+  with_tool(() => {
+    create_pinned_ring()
+    (first, second) = each((30, 8192 + 30), (8192 + 30, 30))
+    flip_bit(first)
+    append_events(3, 3)
+    flip_bit(second)
+    append_events(4, 5)
+    expect output_of("read ring") == lines_for([2, 5])
+  })
+}
+
+test "with both headers damaged, nothing is written, since the pins are unknown" with scenarios {
+  with_tool(() => {
+    create_pinned_ring()
+    flip_bit(30)
+    flip_bit(8192 + 30)
+    before = ring_bytes()
+    expect run_command(append_command(3)).exit_code == 3 and ring_bytes() == before
+  })
+}

@@ -46,6 +46,8 @@ pub fn Pins.protects(self, number: Int) -> Bool {
   @all.any(pin => pin.stretch.has(number))
 }
 
+pub fn Pins.stretches(self) -> List<Stretch> { @all.map(pin => pin.stretch) }
+
 pub fn Pins.named(self, name: PinName) -> Pin fails PinRefusal {
   @all.first_where(pin => pin.name == name) else fail :unknown(name)
 }

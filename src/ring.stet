@@ -95,21 +95,23 @@ pub fn recover(take survey: Survey, pins: Pins) -> (Ring, Ending) fails Inconsis
 }
 
 fn reuse_order(slots: [Slot], pins: Pins) -> List<SlotIndex> {
+  // While a pinned event is lost, any damaged slot may hold what's left of it.
+  keeps_damaged = slots.has(:damaged) and not missing_from(slots, pins.stretches()).is_empty()
+
   var order = List<SlotIndex>()
   for index, slot in slots {
-    if is_reusable(slot, pins) { order.push(SlotIndex(index)) }
+    is_reusable = match slot {
+      :spare => false
+      :blank => true
+      :damaged => not keeps_damaged
+      :event(number) => not pins.protects(number)
+    }
+
+    if is_reusable { order.push(SlotIndex(index)) }
   }
 
   order.sort_by_int(index => turn(slots[index]))
   order
-}
-
-fn is_reusable(slot: Slot, pins: Pins) -> Bool {
-  match slot {
-    :spare => false
-    :blank | :damaged => true
-    :event(number) => not pins.protects(number)
-  }
 }
 
 // Slots with a lower turn are reused first.
@@ -142,6 +144,30 @@ pub fn Ring.numbers(self) -> List<Number> { numbers_in(@slots) }
 
 // Returns the first part of the stretch that the ring doesn't hold, or none if it holds it all.
 pub fn Ring.first_gap(self, stretch: Stretch) -> Stretch? { gaps(@numbers(), stretch).first() }
+
+// Returns the events that damage has taken. Events are overwritten oldest first, so all those after
+// the last to be overwritten should be here, as should all that are pinned.
+pub fn Ring.lost(self) -> List<Stretch> {
+  var expected = @pins.stretches()
+  if @position.overwritten < @position.newest {
+    expected.push(Stretch { first: @position.overwritten + 1, last: @position.newest })
+  }
+
+  missing_from(@slots, expected)
+}
+
+// Returns the parts of the stretches that no slot holds, in order and with none repeated.
+fn missing_from(slots: [Slot], stretches: [Stretch]) -> List<Stretch> {
+  numbers = numbers_in(slots)
+  var missing = List<Stretch>(), checked: Number = 0
+  for stretch in stretches.sorted_by(stretch => stretch.first) {
+    if stretch.last <= checked { continue }
+    missing.append(gaps(numbers, Stretch { ..stretch, first: max(stretch.first, checked + 1) }))
+    checked = stretch.last
+  }
+
+  missing
+}
 
 fn numbers_in(slots: [Slot]) -> List<Number> {
   var numbers = List<Number>()

@@ -100,3 +100,10 @@ test "gaps has just the numbers that are missing" (
     expect missing.count(gap => gap.has(number)) == Int(is_missing)
   }
 }
+
+test "an event that's lost is listed once, however many pins it has" {
+  var all = pinned(1, 3)
+  all.add(Pin { name: "other", stretch: Stretch { first: 2, last: 2 } })
+  (ring, _) = recovered([event(1, 1), none, event(3, 3), none, none, end(5, 5)], all)
+  expect ring.lost().map(stretch => "{stretch}") == ["2", "4-5"]
+}

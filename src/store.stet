@@ -134,7 +134,10 @@ fn Writer.rewrite_newest(self) {
 
 fn Writer.write_event(edit self, payload: Payload) {
   index = @state.position.spare
-  _ = @state.advance()
+  given_up = @state.advance()
+
+  // Damage in the spare would look like a torn write, and so vouch for an event that isn't synced.
+  if given_up is :damaged { @write_slot(@state.position.spare, :blank) }
   @write_slot(index, :event(@state.position, payload))
 }
 

@@ -25,7 +25,7 @@ fn create_with(capacity: Capacity, events: Int) {
 fn held() -> List<Number> {
   (state, entries) = read("ring", _ => true)
   expect entries.all(entry => entry.payload == payload_for(entry.number))
-  expect not state.slots.has(:damaged)
+  expect not state.slots.has(:damaged) and state.lost() == []
   entries.map(entry => entry.number)
 }
 
@@ -99,4 +99,19 @@ test "a pin whose sync failed doesn't put an earlier pin at risk" {
   pin("ring", Pin { name: "b", stretch: Stretch { first: 2, last: 2 } }) catch io.Error(_) {}
   Disk.restart(each(0..6))
   expect pin_names().first_items(before.size) == before
+}
+
+test "an event whose sync failed is saved again, even if a damaged slot comes next" {
+  create_with(capacity: 9, events: 17)  // Event 18 goes in the last slot of a block.
+  file = io.open_to_write("ring")
+  file.write_at(slot_offset(8), "damage")
+  file.sync()
+
+  Disk.failing_changes = [each(1..7)]
+  expect append_next() fails io.Error { .. }
+  _ = append_next()
+
+  Disk.restart(0)
+  newest = append_next()  // With this one, the turn of the event that was damaged has passed.
+  expect held() == List.filled_by(9, i => Number(newest - 8 + i))
 }
