@@ -68,12 +68,26 @@ pub fn read(path: Path, is_wanted: fn(Number) -> Bool) -> (Ring, List<Entry>) {
   (state, entries)
 }
 
+// Appends events, and holds the lock only while it does. It remembers the ring from one call to the
+// next, and reads the whole file again only if someone else has changed it.
+pub type Appender { known: Ring? = none }
+
+pub fn Appender.new() -> Appender { Appender {} }
+
+// Returns the events' numbers, once they're all on the disk. If it fails, the first few may be
+// there.
+pub fn Appender.append(edit self, path: Path, payloads: [Payload]) -> List<Number> {
+  var writer = Writer.open(path, @known.take()), numbers = List<Number>()
+  for payload in payloads { numbers.push(writer.write_event(payload)) }
+  writer.write_end()
+  @known = take writer.state
+  numbers
+}
+
 // Returns the event's number, once it's on the disk.
 pub fn append(path: Path, payload: Payload) -> Number {
-  var writer = Writer.open(path)
-  writer.write_event(payload)
-  writer.write_end()
-  writer.state.position.newest
+  var appender = Appender()
+  appender.append(path, [payload])[0]
 }
 
 // A stretch can only be pinned if all of it is there, so that a pin never promises too much.
@@ -99,10 +113,14 @@ type Writer { file: io.File, current: Current, state: Ring }
 
 // First finishes whatever the last run left undone, so that nothing is built on a write that a
 // power cut could still take back.
-fn Writer.open(path: Path) -> Writer {
+fn Writer.open(path: Path, take known: Ring? = none) -> Writer {
   file = io.open_to_write(path, create: false)
   file.lock()
   current = read_header(file)
+  if take known is some(state) and is_unchanged(file, current, state) {
+    return Writer { file, current, state }
+  }
+
   (state, ending) = scan(file, current.header, (_, _, _) => {})
   var writer = Writer { file, current, state }
 
@@ -111,6 +129,14 @@ fn Writer.open(path: Path) -> Writer {
   if ending == :unconfirmed { writer.rewrite_newest() }
   if ending != :marked { writer.write_end() }
   writer
+}
+
+// Every change begins by overwriting either a header or the end marker.
+fn is_unchanged(file: io.File, current: Current, state: Ring) -> Bool {
+  current.is_mirrored
+    and current.header.pins == state.pins
+    and current.header.capacity + 1 == state.slots.size
+    and read_slot(file, state.position.spare) == :end(state.position)
 }
 
 // Writes both copies, so that damage to one loses no pin.
@@ -128,17 +154,17 @@ fn Writer.write_header(edit self, pins: Pins) {
 fn Writer.rewrite_newest(self) {
   found = @state.slots.find(:event(@state.position.newest)) else panic("the scan found this event")
   index = SlotIndex(found)
-  bytes = @file.read_exact(slot_offset(index), slot_size) else fail @file.error(:changed)
-  @write_slot(index, slots.decode(bytes, index) else fail @file.error(:changed))
+  @write_slot(index, read_slot(@file, index) else fail @file.error(:changed))
 }
 
-fn Writer.write_event(edit self, payload: Payload) {
+fn Writer.write_event(edit self, payload: Payload) -> Number {
   index = @state.position.spare
   given_up = @state.advance()
 
   // Damage in the spare would look like a torn write, and so vouch for an event that isn't synced.
   if given_up is :damaged { @write_slot(@state.position.spare, :blank) }
   @write_slot(index, :event(@state.position, payload))
+  @state.position.newest
 }
 
 // Once this is on the disk, damage to the newest event can't be mistaken for a write that was cut
@@ -165,6 +191,10 @@ fn read_header(file: io.File) -> Current {
 
 fn read_copy(file: io.File, side: Side) -> Header? {
   headers.decode(try file.read_exact(header_offset(side), header_size))
+}
+
+fn read_slot(file: io.File, index: SlotIndex) -> Record? {
+  slots.decode(try file.read_exact(slot_offset(index), slot_size), index)
 }
 
 // Reads every slot, and works out from them where the log stands. `visit` is passed each whole

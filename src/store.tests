@@ -115,3 +115,45 @@ test "an event whose sync failed is saved again, even if a damaged slot comes ne
   newest = append_next()  // With this one, the turn of the event that was damaged has passed.
   expect held() == List.filled_by(9, i => Number(newest - 8 + i))
 }
+
+fn append_with(edit appender: Appender, numbers: [Number]) {
+  given = appender.append("ring", numbers.map(number => payload_for(number)))
+  expect given == numbers
+}
+
+test "an appender notices what others have done between its turns" {
+  create_with(capacity: 3, events: 0)
+  var appender = Appender()
+  append_with(edit appender, [1, 2])
+  expect append_next() == 3
+  append_with(edit appender, [4])
+
+  pin("ring", Pin { name: "a", stretch: Stretch { first: 2, last: 2 } })
+  append_with(edit appender, [5, 6, 7, 8])
+  expect held() == [2, 7, 8]
+
+  release("ring", "a")
+  append_with(edit appender, [9])
+  expect held() == [7, 8, 9]
+}
+
+test "an appender that's left alone doesn't read the slots again" {
+  create_with(capacity: 3, events: 0)
+  var appender = Appender()
+  append_with(edit appender, [1])
+  scans = Disk.read_at_yielding.calls.size
+  append_with(edit appender, [2])
+  expect scans > 0 and Disk.read_at_yielding.calls.size == scans
+}
+
+test "a power cut during several events keeps the first few, with no gap" {
+  create_with(capacity: 3, events: 3)
+  var appender = Appender(), is_acknowledged = true
+  Disk.power_loss_after = each(0..12)
+  append_with(edit appender, [4, 5, 6, 7]) catch io.Error(_) { is_acknowledged = false }
+  Disk.restart(each(0..5))
+
+  [oldest, middle, newest] = held() else panic("expected three events")
+  expect oldest + 1 == middle and middle + 1 == newest
+  expect if is_acknowledged { newest == 7 } else { 3 <= newest <= 7 }
+}
