@@ -16,3 +16,19 @@ pub data Event { at: Moment, equipment: Equipment, name: Word, state: Word }
 pub fn Event.payload(self) -> Payload {
   "{time.format(@at)} {@equipment.name} {@name} {@state}".into_bytes()
 }
+
+// Reads a line such as "signal S12 green". It may begin with a time, and otherwise happened `now`.
+pub fn parse(line: [u8], now: Moment) -> Event? {
+  (at, equipment, name, state) = match (try line.utf8()).words().list() {
+    [equipment, name, state] => (now, equipment, name, state)
+    [at, equipment, name, state] => (try time.parse(at), equipment, name, state)
+    else => return none
+  }
+
+  Event {
+    at,
+    equipment: try Equipment.from_name(equipment),
+    name: try Word.of(name),
+    state: try Word.of(state),
+  }
+}

@@ -4,6 +4,7 @@ import io
 import printf
 import system
 import ./events { Equipment, Event, Word }
+import ./feed
 import ./headers { Capacity }
 import ./pins { Pin, PinName, Stretch }
 import ./ring { Ring }
@@ -15,6 +16,8 @@ type Command =
   | create(file: cli.File, CreateOptions)  // make an empty ring file
   // log a change, and print its number once it's on the disk
   | append(file: cli.File, equipment: Equipment, name: Word, state: Word, AppendOptions)
+  // log each line of standard input, as [TIME] EQUIPMENT NAME STATE, and print its number
+  | feed(file: cli.File)
   | read(file: cli.File, ReadOptions)  // print events, oldest first
   // keep the events from FIRST to LAST until the pin is released
   | pin(file: cli.File, name: PinName, first: EventNumber, last: EventNumber)
@@ -52,6 +55,7 @@ fn run(command: Command) {
       event = Event { at: options.at else Clock.now(), equipment, name, state }
       Console.print("{store.append(file.path(), event.payload())}")
     }
+    :feed(file) => feed.run(file.path())
     :read(file, options) => print_events(file.path(), options)
     :pin(file, name, first, last) => {
       if first > last { fail cli.invalid("ringlog", "FIRST is after LAST") }
@@ -114,6 +118,7 @@ fn main() -> u8 {
       pins.PinRefusal(reason) => report(exit_refused, "{reason}")
       store.NotHeld(refusal) =>
         report(exit_refused, "nothing was pinned, since the ring doesn't hold {refusal.missing}")
+      feed.BadLine(line) => report(exit_failed, "line {line.number}: {line.problem.message}")
       cli.Error(error) => cli.report(error)
       io.Error(error) => report(exit_failed, error.unquoted())
       Damage(damage) => report(exit_damaged, "{damage}")

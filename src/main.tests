@@ -1,7 +1,7 @@
 // These tests run the real main on a simulated machine.
 import server/scenarios {
-  CommandResult, check_all_or_nothing, check_concurrent, read_file, read_file_bytes, run_command,
-  write_file,
+  CommandResult, becomes_true, start_command, check_all_or_nothing, check_concurrent, read_file,
+  read_file_bytes, run_command, write_file,
 }
 
 fn with_tool(scene: fn()) { scenarios.run(main, autostart: false, scene) }
@@ -311,5 +311,68 @@ test "with both headers damaged, nothing is written, since the pins are unknown"
     flip_bit(8192 + 30)
     before = ring_bytes()
     expect run_command(append_command(3)).exit_code == 3 and ring_bytes() == before
+  })
+}
+
+fn input_for(first: Int, last: Int) -> Text {
+  List.filled_by(last - first + 1, i => "2027-01-06T09:30:00Z signal S{first + i} red\n").join("")
+}
+
+fn numbers_from(first: Int, last: Int) -> Text {
+  List.filled_by(last - first + 1, i => "{first + i}\n").join("")
+}
+
+test "feed logs each line, over several turns and laps" with scenarios {
+  with_tool(() => {
+    create_ring(3, events: 0)
+    expect run_command("feed ring", input: "\n" + input_for(1, 70).replace("\n", "\r\n"))
+      == CommandResult { stdout: numbers_from(1, 70) }
+    expect output_of("read ring") == lines_for([68, 69, 70])
+    expect run_command("feed other") == failure(2, "other: no such file or folder")
+  })
+}
+
+test "feed stops at a bad line, and logs the ones before it" with scenarios {
+  (bad, message) = each(
+    ("signal S3\nsignal S4 red\n", "expected [TIME] signal|points NAME STATE"),
+    ("signal S3 gr", "it has no line break, so it may have been cut short"),
+    ("x".repeat(5000), "it's too long to be an event"),
+  )
+  with_tool(() => {
+    create_ring(3, events: 0)
+    expect run_command("feed ring", input: input_for(1, 2) + bad)
+      == CommandResult { ..failure(2, "line 3: {message}"), stdout: "1\n2\n" }
+    expect output_of("read ring") == lines_for([1, 2])
+  })
+}
+
+test "a technician can pin while a feed is running, and the feed respects it" with scenarios {
+  with_tool(() => {
+    create_ring(3, events: 0)
+    process = start_command("feed ring")
+    process.type_text(input_for(1, 3))
+    expect becomes_true(1s, () => process.stdout() == numbers_from(1, 3))
+
+    _ = output_of("pin ring a 1 2")
+    process.type_text(input_for(4, 6))
+    expect becomes_true(1s, () => process.stdout() == numbers_from(1, 6))
+
+    _ = output_of("pin ring b 6 6")
+    process.type_text(input_for(7, 7))
+    expect process.wait_for_exit(1s) == 1 and process.stdout() == numbers_from(1, 6)
+    expect output_of("read ring") == lines_for([1, 2, 6])
+  })
+}
+
+test "whatever fails, each event that a feed acknowledged is there" with scenarios {
+  with_tool(() => {
+    create_ring(4, events: 4)
+    _ = output_of("pin ring a 2 2")
+    acknowledged = simulate(() => run_command("feed ring", input: input_for(5, 7))).stdout
+    count = acknowledged.lines().size  // The input may arrive in pieces, and take several turns.
+    expect acknowledged == numbers_from(5, 4 + count)
+
+    outcomes = [[1, 2, 3, 4], [2, 3, 4, 5], [2, 4, 5, 6], [2, 5, 6, 7]].map(held => lines_for(held))
+    expect outcomes[count..].has(output_of("read ring"))
   })
 }

@@ -1,0 +1,94 @@
+// Logs the events that arrive on standard input, one to a line, and prints each one's number once
+// it's on the disk. It never holds the file's lock while it waits for input or prints, so a
+// technician can read and pin while it runs.
+import io
+import streams
+import tasks
+import ./events
+import ./slots { Payload }
+import ./store
+
+// This is far more than the longest event needs. It stops a stream with no line breaks in it from
+// filling memory.
+const max_line_bytes = 4096
+
+// Events that are already waiting share a turn, but not so many that their numbers come late.
+const events_per_turn = 64
+
+// The lock isn't handed out in order, so a feed that never runs dry could keep a pin waiting for
+// good. It rests now and then, for longer than a waiting command takes to try again.
+const work_between_rests = 1s
+const rest = 100ms
+
+pub table LineProblem | message: Str {
+  malformed           | "expected [TIME] signal|points NAME STATE"
+  too_long            | "it's too long to be an event"
+  unfinished          | "it has no line break, so it may have been cut short"
+}
+
+pub data BadLine { number: Int, problem: LineProblem }
+
+type Feed { appender: store.Appender, waiting: List<Payload> = [], worked: Duration = 0s }
+
+// Stops at a bad line, once the events before it are logged.
+pub fn run(path: Path) {
+  var feed = Feed { appender: store.Appender() }
+  var lines = streams.LineReader.new_fail_fast(max_line_bytes)
+  feed.take_turn(path)  // If the file can't be used, say so before the first event comes.
+
+  loop {
+    chunk = io.read_stdin_chunk()
+    has_ended = chunk is none
+    var unread = chunk else List<u8>()
+    loop {
+      payload = next_event(edit lines, edit unread, has_ended) catch bad_line {
+        feed.flush(path)
+        fail bad_line
+      }
+
+      feed.waiting.push(payload else break)
+      if feed.waiting.size == events_per_turn { feed.flush(path) }
+    }
+
+    feed.flush(path)
+    if has_ended { return }
+  }
+}
+
+// Returns none if no whole line is left in the input so far.
+fn next_event(edit lines: streams.LineReader, edit unread: List<u8>, has_ended: Bool) -> Payload? {
+  loop {
+    has_line = lines.next_from_buffer(edit unread, has_ended) catch long {
+      fail BadLine { number: long.number, problem: :too_long }
+    }
+
+    if not has_line { return none }
+    if lines.line().trim().is_empty() { continue }
+
+    // "green" cut short to "gr" would still look like an event.
+    if not lines.line_with_ending().ends_with("\n") {
+      fail BadLine { number: lines.number, problem: :unfinished }
+    }
+
+    event = events.parse(lines.line(), Clock.now())
+      else fail BadLine { number: lines.number, problem: :malformed }
+    return event.payload()
+  }
+}
+
+fn Feed.flush(edit self, path: Path) {
+  if @waiting.is_empty() { return }
+  @take_turn(path)
+  if @worked >= work_between_rests {
+    _ = tasks.sleep(rest)
+    @worked = 0s
+  }
+}
+
+fn Feed.take_turn(edit self, path: Path) {
+  began = Clock.monotonic()
+  numbers = @appender.append(path, @waiting)
+  @worked += Clock.monotonic() - began
+  @waiting.clear()
+  io.write_stdout(numbers.map(number => "{number}\n").join(""))
+}
