@@ -19,11 +19,30 @@ expect_text() {
 }
 
 expect_exit 0 "$PROGRAM" create ring --events 3
-expect_exit 0 "$PROGRAM" status ring
-expect_text out 'capacity 3'
+size=$(wc -c < ring)
 
+printf 'signal S1 red\npoints P4 reverse\nsignal S1 green\n' > in
+expect_exit 0 "$PROGRAM" feed ring < in
+printf '1\n2\n3\n' | diff - out
+
+expect_exit 0 "$PROGRAM" pin ring inquiry 1 3
+expect_exit 1 "$PROGRAM" append ring signal S2 yellow
+expect_text err 'the ring is full'
+
+expect_exit 0 "$PROGRAM" pin ring points 2 2
+expect_exit 0 "$PROGRAM" release ring inquiry
+expect_exit 0 "$PROGRAM" append ring signal S2 yellow
+expect_exit 0 "$PROGRAM" append ring signal S2 red
+expect_exit 0 "$PROGRAM" read ring
+printf '2 points P4 reverse\n4 signal S2 yellow\n5 signal S2 red\n' > expected
+cut -d ' ' -f 1,3- out | diff expected -
+test "$(wc -c < ring)" = "$size"
+
+expect_exit 2 "$PROGRAM" create ring --events 3
+expect_exit 2 "$PROGRAM" create /dev/null --events 3
 expect_exit 2 "$PROGRAM" status missing
 expect_text err 'no such file or folder'
+expect_exit 3 "$PROGRAM" read in
 
 expect_exit 0 "$PROGRAM" --help
 expect_text out usage
