@@ -68,8 +68,72 @@ pub type Ring {
   pub readonly slots: List<Slot>,
   queue: Deque<SlotIndex>,
 }
+  // The slot that's written next holds no event.
+  claim @position.spare < @slots.size and @slots[@position.spare] is :spare
+
+  // The next number is new, and isn't pinned.
+  claim every slot in @slots {
+    if slot is :event(number) { number <= @position.newest }
+  }
+  claim every pin in @pins.all { pin.stretch.last <= @position.newest }
+
+  // The queue has each event that isn't pinned once, oldest first, and none that's pinned.
+  claim has_only_reusable(@queue.into_list(), @slots, @pins)
+  claim has_no_repeats(@queue.into_list())
+  claim is_in_turn(@queue.into_list(), @slots)
+  claim has_all_reusable(@queue.into_list(), @slots, @pins)
+
+spec fn has_only_reusable(queue: [SlotIndex], slots: [Slot], pins: Pins) -> Bool {
+  every index in queue {
+    index < slots.size and slots[index] is not :spare and not is_pinned(slots[index], pins)
+  }
+}
+
+spec fn has_no_repeats(queue: [SlotIndex]) -> Bool {
+  every i in 0..queue.size {
+    every j in 0..i { queue[j] != queue[i] }
+  }
+}
+
+spec fn is_in_turn(queue: [SlotIndex], slots: [Slot]) -> Bool {
+  every i in 0..queue.size {
+    every j in 0..i {
+      queue[i] < slots.size
+        and queue[j] < slots.size
+        and turn(slots[queue[j]]) <= turn(slots[queue[i]])
+    }
+  }
+}
+
+spec fn has_all_reusable(queue: [SlotIndex], slots: [Slot], pins: Pins) -> Bool {
+  every index, slot in slots {
+    if slot is :blank or is_unpinned(slot, pins) {
+      any queued in queue { queued == index }
+    }
+  }
+}
+
+spec fn is_pinned(slot: Slot, pins: Pins) -> Bool {
+  slot is :event(number) and any pin in pins.all { pin.stretch.first <= number <= pin.stretch.last }
+}
+
+spec fn is_unpinned(slot: Slot, pins: Pins) -> Bool {
+  slot is :event(_) and not is_pinned(slot, pins)
+}
 
 pub fn recover(take survey: Survey, pins: Pins) -> (Ring, Ending) fails Inconsistent {
+  // Recovery keeps the pins, and gives up no slot but the spare, which never has a pinned event.
+  claim if succeeds {
+    result.0.pins == pins and result.0.slots.size == (old survey.slots).size
+  }
+
+  claim if succeeds {
+    every index, slot in old survey.slots {
+      result.0.slots[index] == slot
+        or (index == old survey.latest.spare and not is_pinned(slot, pins))
+    }
+  }
+
   var position = survey.latest, slots = take survey.slots
   found = slots.get(position.spare) else fail Inconsistent {}
   if found is :event(number) and (number == position.newest or pins.protects(number)) {
@@ -95,11 +159,18 @@ pub fn recover(take survey: Survey, pins: Pins) -> (Ring, Ending) fails Inconsis
 }
 
 fn reuse_order(slots: [Slot], pins: Pins) -> List<SlotIndex> {
+  claim has_only_reusable(result, slots, pins) and has_all_reusable(result, slots, pins)
+  claim has_no_repeats(result) and is_in_turn(result, slots)
+
   // While a pinned event is lost, any damaged slot may hold what's left of it.
   keeps_damaged = slots.has(:damaged) and not missing_from(slots, pins.stretches()).is_empty()
 
   var order = List<SlotIndex>()
   for index, slot in slots {
+    invariant every queued in order { queued < index }
+    invariant has_only_reusable(order, slots, pins) and has_no_repeats(order)
+    invariant has_all_reusable(order, slots[..index], pins)
+
     is_reusable = match slot {
       :spare => false
       :blank => true
@@ -126,6 +197,42 @@ fn turn(slot: Slot) -> Int {
 // Puts the next event in the spare slot, and makes the next slot in the queue the spare. Returns
 // what that slot held.
 pub fn Ring.advance(edit self) -> Slot fails Refusal {
+  claim @pins == old @pins and @slots.size == old @slots.size
+  claim if fails { @slots == old @slots and @position == old @position }
+
+  // A pinned event is never overwritten.
+  claim every index, slot in old @slots {
+    if is_pinned(slot, @pins) { @slots[index] == slot }
+  }
+
+  // The new event has the next number, and only one other slot changes.
+  claim if succeeds {
+    @position.newest == old @position.newest + 1
+      and @slots[old @position.spare] == :event(@position.newest)
+      and result == (old @slots)[@position.spare]
+  }
+
+  claim if succeeds {
+    every index, slot in old @slots {
+      @slots[index] == slot or index == old @position.spare or index == @position.spare
+    }
+  }
+
+  // An event is given up only if no slot is blank, and no older event could go instead.
+  claim if succeeds and result is :event(given_up) {
+    every slot in old @slots {
+      slot is not :blank
+        and if slot is :event(number) and number < given_up { is_pinned(slot, @pins) }
+    }
+  }
+
+  // It's refused as full only if there's no blank slot, and every event is pinned.
+  claim if fails Refusal.full {
+    every slot in @slots { slot is not :blank and not is_unpinned(slot, @pins) }
+  }
+
+  claim if fails Refusal.out_of_numbers { @position.newest == max_number }
+
   if @position.newest == max_number { fail :out_of_numbers }
   spare = @queue.pop_front() else fail :full
   given_up = @slots[spare]

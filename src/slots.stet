@@ -41,6 +41,8 @@ pub type Payload = List<u8> where it.size <= max_payload
 pub type Record = blank | event(Position, Payload) | end(Position)
 
 pub fn encode(record: Record, index: SlotIndex) -> [u8; slot_size] {
+  claim decode(result, index) == record
+
   var bytes = [u8(0); slot_size]
   match record {
     :blank => bytes.store_le16(4, blank_kind)
