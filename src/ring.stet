@@ -47,6 +47,19 @@ pub fn Survey.new() -> Survey { Survey {} }
 
 // Takes in the next slot's record, or none if it has no whole one.
 pub fn Survey.add(edit self, record: Record?) {
+  claim @slots.size == old @slots.size + 1 and @slots[..old @slots.size] == old @slots
+  claim @latest.newest >= old @latest.newest
+
+  // A slot counts as an event just if it has a whole one, and only a whole slot moves the log on.
+  claim if record is some(:event(position, _)) and position.newest > 0 {
+    @slots[old @slots.size] == :event(position.newest)
+  } else {
+    @slots[old @slots.size] is not :event(_)
+  }
+
+  claim @latest == old @latest
+    or record is some(:event(position, _) | :end(position)) and @latest == position
+
   match record {
     some(:blank) => @slots.push(:blank)
     some(:event(position, _)) if position.newest > 0 => {
@@ -122,6 +135,8 @@ spec fn is_unpinned(slot: Slot, pins: Pins) -> Bool {
 }
 
 pub fn recover(take survey: Survey, pins: Pins) -> (Ring, Ending) fails Inconsistent {
+  claim if succeeds { result.0.position.newest >= old survey.latest.newest }
+
   // Recovery keeps the pins, and gives up no slot but the spare, which never has a pinned event.
   claim if succeeds {
     result.0.pins == pins and result.0.slots.size == (old survey.slots).size

@@ -77,6 +77,14 @@ pub fn Appender.new() -> Appender { Appender {} }
 // Returns the events' numbers, once they're all on the disk. If it fails, the first few may be
 // there.
 pub fn Appender.append(edit self, path: Path, payloads: [Payload]) -> List<Number> {
+  claim if succeeds {
+    io.File.write_at never failed and after io.File.write_at returned _ { io.File.sync returned _ }
+  }
+
+  claim if succeeds {
+    Writer.write_event.calls.size == payloads.size and result.size == payloads.size
+  }
+
   var writer = Writer.open(path, @known.take()), numbers = List<Number>()
   for payload in payloads { numbers.push(writer.write_event(payload)) }
   writer.write_end()
@@ -94,6 +102,14 @@ pub fn append(path: Path, payload: Payload) -> Number {
 pub data NotHeld { missing: Stretch }
 
 pub fn pin(path: Path, new_pin: Pin) {
+  claim if succeeds {
+    io.File.write_at never failed and after io.File.write_at returned _ { io.File.sync returned _ }
+  }
+
+  claim if succeeds {
+    any Writer.write_header(_, saved) returned _ { saved.all.has(new_pin) }
+  }
+
   var writer = Writer.open(path)
   if writer.state.first_gap(new_pin.stretch) is some(missing) { fail NotHeld { missing } }
   var pins = copy writer.state.pins
@@ -102,6 +118,10 @@ pub fn pin(path: Path, new_pin: Pin) {
 }
 
 pub fn release(path: Path, name: PinName) {
+  claim if succeeds {
+    io.File.write_at never failed and after io.File.write_at returned _ { io.File.sync returned _ }
+  }
+
   var writer = Writer.open(path)
   var pins = copy writer.state.pins
   pins.release(name)
@@ -158,6 +178,11 @@ fn Writer.rewrite_newest(self) {
 }
 
 fn Writer.write_event(edit self, payload: Payload) -> Number {
+  // No event that the ring holds is written over, pinned or not.
+  claim before Writer.write_slot(_, target, _) {
+    target < old @state.slots.size and (old @state.slots)[target] is :spare | :damaged
+  }
+
   index = @state.position.spare
   given_up = @state.advance()
 
