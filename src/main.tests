@@ -276,6 +276,20 @@ test "damage to the newest event isn't taken for an interrupted write" with scen
   })
 }
 
+test "a bad block that takes the newest events and the marker doesn't free their numbers"
+    with scenarios {
+  with_tool(() => {
+    create_ring(5, events: 9)
+    var bytes = ring_bytes()
+    bytes[slot_at(1)..slot_at(4)].fill(0)  // These have events 8 and 9, and the marker.
+    write_file("ring", bytes)
+
+    // 3 and 4 had been overwritten, but only 8 and 9 recorded that.
+    expect run_command("read ring") == damaged_read([5, 6, 7], slots: 2, lost: "3-4, 8-9")
+    append_events(10, 10)
+  })
+}
+
 test "what's left of a damaged pinned event is kept until the release" with scenarios {
   with_tool(() => {
     create_ring(3, events: 3)

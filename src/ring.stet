@@ -163,12 +163,18 @@ pub fn recover(take survey: Survey, pins: Pins) -> (Ring, Ending) fails Inconsis
     :unconfirmed
   }
 
-  // If damage has taken both the newest event and the marker, a pin may still show that it existed.
+  slots[position.spare] = :spare
+
+  // The newest events sit beside the marker, so one bad block of the disk can take them all. Any
+  // damaged slot may then have held one, and a pin may name one. Their numbers aren't used again.
+  if ending == :torn {
+    position.newest = min(position.newest + slots.count(slot => slot is :damaged), max_number)
+  }
+
   for pin in pins.all {
     if pin.stretch.last > position.newest { (position.newest, ending) = (pin.stretch.last, :torn) }
   }
 
-  slots[position.spare] = :spare
   queue = reuse_order(slots, pins)
   (Ring { pins, position, slots, queue: Deque.of(queue) }, ending)
 }

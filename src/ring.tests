@@ -71,7 +71,8 @@ test "one event that isn't pinned is enough, and none is a refusal" {
 
 test "a number isn't given out again when its event is damaged" {
   expect after_appends(recovered([event(1, 1), none, end(2, 2)]).0, 1) == [1, 3]
-  expect recovered([event(1, 1), none, none], pinned(2, 2)).0.position.newest == 2
+  expect recovered([event(1, 1), none, none]).0.position.newest == 2
+  expect recovered([event(1, 1), none, none], pinned(5, 5)).0.position.newest == 5
 }
 
 test "numbers run out and don't wrap around" {
