@@ -1,13 +1,41 @@
 # Notes
 
 ## Open questions
-None yet.
+- **How many pins are needed?** They live in the fixed-size file, so there has to be a limit. It's
+  100 at once, each of any length, with names of up to 60 bytes.
+- **Which states are valid?** The spec lists none, so any one word of up to 200 bytes is taken as a
+  name or a state. Nothing checks that the interlocking's changes were safe.
+- **When is a released event's turn?** It's taken to be by age, wherever the event is in the file.
+  So an old one that's released is usually the next to go.
+- **May a pin reach beyond what the ring holds?** It's refused if any of its events is overwritten,
+  lost or still to come. To keep a stretch that has a gap, pin each side.
 
 ## Rules that must always hold
 1. A half-written or damaged event is never shown.
-2. After any crash, the log carries on from the newest complete event, and an acknowledged number is never given out again.
+2. After any crash, the log carries on from the newest complete event, and an acknowledged number is
+   never given out again.
 3. An acknowledged event stays until it's the oldest one that isn't pinned, and its space is needed.
 4. A pinned event is never overwritten.
 5. An acknowledged pin survives any crash, and lasts until it's released.
 6. When every event is pinned, a new one is refused plainly, and nothing is lost.
 7. The file never changes size.
+
+## Other rules
+- Events are numbered from 1, and ordered by number. A time is only a label, and is shown in UTC.
+- An event that was interrupted may be in the log though it wasn't acknowledged. Sending it again
+  logs it twice.
+- A pin or a release that was interrupted may show in `status`, and still be undone by a second
+  crash. Repeat it. Repeating a pin succeeds, and repeating a release that took effect is refused.
+- Pins may overlap. A name can't be reused for another stretch until it's released.
+- `create` never replaces a file that has anything in it. If it's interrupted, it may leave an empty
+  one, which the next `create` takes over.
+- `feed` skips blank lines. It stops at a refusal or a bad line, having logged the lines before it.
+  A last line with no line break is bad, and so is one of over 4,096 bytes.
+- `read` and `status` never change the file, and report damage anywhere in it. The other commands
+  carry on past damaged slots without a word.
+- A damaged slot is reused after the blank ones and before any event, but none is while a pinned
+  event is lost. A lost event is reported until its turn to be overwritten has passed.
+- If the end marker is unreadable and other slots are too, a number is skipped for each of those,
+  since it may have held a newer event. So the list of lost events can then be too long.
+- Nothing is read or written if both headers are damaged, if the file has the wrong size, or if the
+  disk fails a read.
