@@ -9,11 +9,11 @@ import ./slots { Number, Position, Record, SlotIndex, max_number }
 
 pub type Slot = spare | blank | damaged | event(Number)
 
-// How the last run left the log, which shows in what the spare slot holds.
+// How the last run left the log.
 pub type Ending =
-  | marked  // the end marker: the run finished
-  | torn  // a write that was cut short, which only began once the newest event was on the disk
-  | unconfirmed  // what it held before: the newest event is whole, but may not be on the disk yet
+  | marked  // the spare slot has the end marker: the run finished
+  | torn  // the marker is missing, but a later write shows that the newest event reached the disk
+  | unconfirmed  // the newest event is whole, but may not be on the disk yet
 
 pub type Refusal = full | out_of_numbers
 
@@ -149,6 +149,11 @@ pub fn recover(take survey: Survey, pins: Pins) -> (Ring, Ending) fails Inconsis
     }
   }
 
+  // An unconfirmed event is written again, which must never happen to a pinned one.
+  claim if succeeds and result.1 == :unconfirmed {
+    not is_pinned(:event(result.0.position.newest), pins)
+  }
+
   var position = survey.latest, slots = take survey.slots
   found = slots.get(position.spare) else fail Inconsistent {}
   if found is :event(number) and (number == position.newest or pins.protects(number)) {
@@ -174,6 +179,9 @@ pub fn recover(take survey: Survey, pins: Pins) -> (Ring, Ending) fails Inconsis
   for pin in pins.all {
     if pin.stretch.last > position.newest { (position.newest, ending) = (pin.stretch.last, :torn) }
   }
+
+  // An event is only pinned once it's on the disk, though its marker may have failed to get there.
+  if ending == :unconfirmed and pins.protects(position.newest) { ending = :torn }
 
   queue = reuse_order(slots, pins)
   (Ring { pins, position, slots, queue: Deque.of(queue) }, ending)

@@ -170,7 +170,8 @@ fn Writer.write_header(edit self, pins: Pins) {
 }
 
 // A sync alone wouldn't do. If the last run's sync failed, the event reads back from memory, but
-// no later sync saves it. It wasn't acknowledged, so nothing is lost if this write is cut short.
+// no later sync saves it. It's neither acknowledged nor pinned, so nothing is lost if this write is
+// cut short.
 fn Writer.rewrite_newest(self) {
   found = @state.slots.find(:event(@state.position.newest)) else panic("the scan found this event")
   index = SlotIndex(found)

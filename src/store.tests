@@ -9,6 +9,17 @@ fn garbling_disk() -> FakeDisk {
 
 with Fs, Disk, FileInfo, FileControl = garbling_disk()
 
+// Most seeds keep or lose a slot's write whole. This one leaves garbage in the slot.
+const garbles = 15
+
+test "a power cut can leave a slot that's neither old nor new" {
+  create_with(capacity: 2, events: 1)
+  Disk.power_loss_after = 2  // The folder's sync and the event's write go through first.
+  expect append_next() fails io.Error { .. }
+  Disk.restart(garbles)
+  expect read_slot(io.open("ring"), 1) is none
+}
+
 fn payload_for(number: Int) -> Payload { "event {number}".into_bytes() }
 
 fn append_next() -> Number {
@@ -156,4 +167,18 @@ test "a power cut during several events keeps the first few, with no gap" {
   [oldest, middle, newest] = held() else panic("expected three events")
   expect oldest + 1 == middle and middle + 1 == newest
   expect if is_acknowledged { newest == 7 } else { 3 <= newest <= 7 }
+}
+
+test "a pinned event isn't put at risk when a power cut takes back the end marker" {
+  // Event 8 ends a block of the disk, so no later write happens to save the marker after it.
+  create_with(capacity: 9, events: 7)
+  Disk.failing_changes = [4]  // The marker's sync.
+  expect append_next() fails io.Error { .. }
+  pin("ring", Pin { name: "a", stretch: Stretch { first: 8, last: 8 } })
+  Disk.restart(0)
+
+  Disk.power_loss_after = each(0..6)
+  _ = append_next() catch io.Error(_) { 0 }
+  Disk.restart(each(0, 1, garbles))
+  expect held().has(8)
 }
