@@ -58,10 +58,14 @@ pub fn Survey.add(edit self, record: Record?) {
   }
 
   claim @latest == old @latest
-    or record is some(:event(position, _) | :end(position)) and @latest == position
+    or record is some(:blank(position) | :event(position, _) | :end(position))
+      and @latest == position
 
   match record {
-    some(:blank) => @slots.push(:blank)
+    some(:blank(position)) => {
+      if position.newest > @latest.newest { (@latest, @is_marked) = (position, false) }
+      @slots.push(:blank)
+    }
     some(:event(position, _)) if position.newest > 0 => {
       if position.newest > @latest.newest { (@latest, @is_marked) = (position, false) }
       @slots.push(:event(position.newest))
@@ -149,9 +153,10 @@ pub fn recover(take survey: Survey, pins: Pins) -> (Ring, Ending) fails Inconsis
     }
   }
 
-  // An unconfirmed event is written again, which must never happen to a pinned one.
+  // An unconfirmed event is written again, so it has to be whole, and must never be a pinned one.
   claim if succeeds and result.1 == :unconfirmed {
-    not is_pinned(:event(result.0.position.newest), pins)
+    result.0.slots.has(:event(result.0.position.newest))
+      and not is_pinned(:event(result.0.position.newest), pins)
   }
 
   var position = survey.latest, slots = take survey.slots
@@ -162,7 +167,7 @@ pub fn recover(take survey: Survey, pins: Pins) -> (Ring, Ending) fails Inconsis
 
   var ending: Ending = if survey.is_marked {
     :marked
-  } else if found is :damaged or position.newest == 0 {
+  } else if found is :damaged or not slots.has(:event(position.newest)) {
     :torn
   } else {
     :unconfirmed

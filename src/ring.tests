@@ -8,6 +8,8 @@ fn end(newest: Number, spare: SlotIndex) -> Record? {
   :end(Position { newest, overwritten: 0, spare })
 }
 
+const blank: Record? = :blank(start)
+
 fn pinned(first: Number, last: Number) -> Pins {
   var all = Pins()
   all.add(Pin { name: "inquiry", stretch: Stretch { first, last } }) catch e { panic("{e}") }
@@ -26,7 +28,7 @@ fn after_appends(take ring: Ring, count: Int) -> List<Number> {
 }
 
 test "a ring fills up, and then keeps its newest events" {
-  (ring, ending) = recovered([end(0, 0), :blank, :blank, :blank])
+  (ring, ending) = recovered([end(0, 0), blank, blank, blank])
   expect ending == :marked
   expect after_appends(ring, 0) == []
   expect after_appends(ring, 3) == [1, 2, 3]
@@ -48,7 +50,7 @@ test "the write that wraps around is found at each of its stages" {
 }
 
 test "a torn first write leaves an empty ring" {
-  (ring, ending) = recovered([none, :blank])
+  (ring, ending) = recovered([none, blank])
   expect ring.position == start and ending == :torn and after_appends(ring, 1) == [1]
 }
 
@@ -75,6 +77,13 @@ test "a number isn't given out again when its event is damaged" {
   expect recovered([event(1, 1), none, none], pinned(5, 5)).0.position.newest == 5
 }
 
+test "a blank that replaced the newest event keeps its number" {
+  cleared: Record? = :blank(Position { newest: 2, overwritten: 0, spare: 2 })
+  (spare, expected) = each<(Record?, Ending)>((end(2, 2), :marked), (none, :torn), (blank, :torn))
+  (ring, ending) = recovered([event(1, 1), cleared, spare])
+  expect ending == expected and after_appends(ring, 1) == [1, 3]
+}
+
 test "numbers run out and don't wrap around" {
   (ring, _) = recovered([event(max_number - 1, 1), end(max_number - 1, 1)])
   expect after_appends(ring, 1) == [max_number]
@@ -82,9 +91,9 @@ test "numbers run out and don't wrap around" {
 }
 
 test "a spare that's outside the ring, pinned or the newest event is refused" {
-  expect recovered([event(1, 2), :blank]) fails Inconsistent {}
+  expect recovered([event(1, 2), blank]) fails Inconsistent {}
   expect recovered([event(1, 1), event(2, 0)], pinned(1, 1)) fails Inconsistent {}
-  expect recovered([event(1, 0), :blank]) fails Inconsistent {}
+  expect recovered([event(1, 0), blank]) fails Inconsistent {}
 }
 
 type SmallNumber = Int where 1 <= it <= 12

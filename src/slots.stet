@@ -37,15 +37,19 @@ pub data Position { newest: Number, overwritten: Number, spare: SlotIndex }
 
 pub type Payload = List<u8> where it.size <= max_payload
 
-// The end marker sits in the spare slot, and confirms that the event before it reached the disk.
-pub type Record = blank | event(Position, Payload) | end(Position)
+// The end marker sits in the spare slot, and confirms that the event before it reached the disk. A
+// blank has the position at which it was written.
+pub type Record = blank(Position) | event(Position, Payload) | end(Position)
 
 pub fn encode(record: Record, index: SlotIndex) -> [u8; slot_size] {
   claim decode(result, index) == record
 
   var bytes = [u8(0); slot_size]
   match record {
-    :blank => bytes.store_le16(4, blank_kind)
+    :blank(position) => {
+      bytes.store_le16(4, blank_kind)
+      store_position(edit bytes, position)
+    }
     :event(position, payload) => {
       bytes.store_le16(4, event_kind)
       bytes.store_le16(6, u16(payload.size))
@@ -76,7 +80,7 @@ pub fn decode(bytes: [u8], index: SlotIndex) -> Record? {
   }
 
   match bytes.load_le16(4) {
-    slots.blank_kind => :blank
+    slots.blank_kind => :blank(position)
     slots.event_kind => :event(position, bytes[header_size..header_size + size])
     slots.end_kind => :end(position)
     else => none

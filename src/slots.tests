@@ -12,6 +12,14 @@ test "the layout, worked by hand" {
   expect bytes[30..].all(byte => byte == 0)
 }
 
+// Blanks once had no position, and files from then have zeros in its place.
+test "a blank with only zeros after its kind is at the start" {
+  var bytes = [u8(0); slot_size]
+  bytes[4] = 1
+  bytes.store_le32(0, crc.crc32c(4, bytes[4..]))
+  expect decode(bytes, 4) == :blank(Position { newest: 0, overwritten: 0, spare: 0 })
+}
+
 test "a record reads back as it was written" (record: Record, index: SlotIndex) {
   expect decode(encode(record, index), index) == record
 }
@@ -40,7 +48,7 @@ test "a write that stops at any byte is noticed" {
 test "a wiped slot, a short one and one in the wrong place are noticed" {
   expect decode([u8(0); slot_size], 0) is none
   expect decode([u8(0xff); slot_size], 0) is none
-  expect decode(encode(:blank, 4)[..slot_size - 1], 4) is none
+  expect decode(encode(sample(7, "hi"), 4)[..slot_size - 1], 4) is none
   expect decode(encode(sample(7, "hi"), 4), 5) is none
 }
 

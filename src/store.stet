@@ -42,7 +42,7 @@ pub fn create(path: Path, capacity: Capacity) {
     add(headers.encode(Header { generation: 0, capacity, pins: Pins() }))
     add(headers.encode(Header { generation: 1, capacity, pins: Pins() }))
     add(slots.encode(:end(ring.start), 0))
-    for index in 1..=capacity { add(slots.encode(:blank, SlotIndex(index))) }
+    for index in 1..=capacity { add(slots.encode(:blank(ring.start), SlotIndex(index))) }
   })
 }
 
@@ -184,12 +184,14 @@ fn Writer.write_event(edit self, payload: Payload) -> Number {
     target < old @state.slots.size and (old @state.slots)[target] is :spare | :damaged
   }
 
-  index = @state.position.spare
+  previous = @state.position
   given_up = @state.advance()
 
   // Damage in the spare would look like a torn write, and so vouch for an event that isn't synced.
-  if given_up is :damaged { @write_slot(@state.position.spare, :blank) }
-  @write_slot(index, :event(@state.position, payload))
+  // That slot may have held the newest event, and the marker is about to go, so the blank takes
+  // over the record of where the log stood.
+  if given_up is :damaged { @write_slot(@state.position.spare, :blank(previous)) }
+  @write_slot(previous.spare, :event(@state.position, payload))
   @state.position.newest
 }
 

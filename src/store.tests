@@ -114,9 +114,7 @@ test "a pin whose sync failed doesn't put an earlier pin at risk" {
 
 test "an event whose sync failed is saved again, even if a damaged slot comes next" {
   create_with(capacity: 9, events: 17)  // Event 18 goes in the last slot of a block.
-  file = io.open_to_write("ring")
-  file.write_at(slot_offset(8), "damage")
-  file.sync()
+  spoil_slot(8)
 
   Disk.failing_changes = [each(1..7)]
   expect append_next() fails io.Error { .. }
@@ -181,4 +179,20 @@ test "a pinned event isn't put at risk when a power cut takes back the end marke
   _ = append_next() catch io.Error(_) { 0 }
   Disk.restart(each(0, 1, garbles))
   expect held().has(8)
+}
+
+fn spoil_slot(index: Int) {
+  file = io.open_to_write("ring")
+  file.write_at(slot_offset(index), "damage")
+  file.sync()
+}
+
+test "a power cut as a damaged slot is reused doesn't free the number that it held" {
+  create_with(capacity: each(1, 3), events: 5)
+  spoil_slot(0)  // This has event 5.
+
+  Disk.power_loss_after = each(0..8)
+  _ = append_next() catch io.Error(_) { 0 }
+  Disk.restart(each(0, 1, garbles))
+  expect append_next() > 5
 }
