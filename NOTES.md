@@ -25,7 +25,7 @@
 - An event that was interrupted may be in the log though it wasn't acknowledged. Sending it again
   logs it twice.
 - A pin or a release that was interrupted may show in `status`, and still be undone by a second
-  crash. Repeat it. Repeating a pin succeeds, and repeating a release that took effect is refused.
+  crash, until the next command that writes. Repeat it. Repeating a pin succeeds, and repeating a release that took effect is refused.
 - Pins may overlap. A name can't be reused for another stretch until it's released.
 - `create` never replaces a file that has anything in it. If it's interrupted, it may leave an empty
   one, which the next `create` takes over.

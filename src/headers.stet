@@ -4,7 +4,7 @@
 //   offset  size
 //        0     8  "RINGLOG1"
 //        8     4  CRC-32C of the rest of the header
-//       12     4  the generation, which goes up with each write of either copy, and wraps around
+//       12     4  the generation, which tells the later copy, and wraps around
 //       16     4  how many events the ring holds
 //       20     4  how many pins there are
 //       24        80 bytes for each pin, and then zeros
@@ -33,10 +33,12 @@ pub fn Side.other(self) -> Side {
   if self == :first { :second } else { :first }
 }
 
-// The header that's in force. It's mirrored if both copies are whole and say the same.
+// The header that's in force. It's mirrored if both copies are whole and the same, down to their
+// generation. They're only made so once the pins are on the disk in both.
 //
 // `weaker` is the copy to write first, because the other is known to be on the disk. That's the
-// broken one if there is one. Otherwise it's the later one, since its sync may never have finished.
+// broken one if there is one. Otherwise it's the one that was written last, since its sync may
+// never have finished: the later one, or the first if they're mirrored.
 pub data Current { header: Header, weaker: Side, is_mirrored: Bool }
 
 // Chooses between the two copies, each of which is none if it's half-written or damaged.
@@ -50,7 +52,7 @@ pub fn current(first: Header?, second: Header?) -> Current? {
 
   a = first else return Current { header: try second, weaker: :first, is_mirrored: false }
   b = second else return Current { header: a, weaker: :second, is_mirrored: false }
-  is_mirrored = a.capacity == b.capacity and a.pins == b.pins
+  is_mirrored = a == b
   if i32.wrap(b.generation -% a.generation) > 0 {
     Current { header: b, weaker: :second, is_mirrored }
   } else {

@@ -64,10 +64,11 @@ test "the later copy is in force, even where the generation wraps around" {
   expect current(later, earlier) == Current { header: later, weaker: :first, is_mirrored: false }
 }
 
-test "one whole copy is enough, and it takes two that agree to be mirrored" {
+test "one whole copy is enough, and it takes two of one generation to be mirrored" {
   whole = header(2, ["a"])
   expect current(whole, none) == Current { header: whole, weaker: :second, is_mirrored: false }
   expect current(none, whole) == Current { header: whole, weaker: :first, is_mirrored: false }
   expect current(none, none) is none
-  expect current(header(1, ["a"]), whole)?.is_mirrored == true
+  expect current(header(1, ["a"]), whole)?.is_mirrored == false
+  expect current(whole, whole) == Current { header: whole, weaker: :first, is_mirrored: true }
 }

@@ -39,8 +39,9 @@ pub fn create(path: Path, capacity: Capacity) {
   }
 
   io.save_with(path, add => {
-    add(headers.encode(Header { generation: 0, capacity, pins: Pins() }))
-    add(headers.encode(Header { generation: 1, capacity, pins: Pins() }))
+    header = headers.encode(Header { generation: 0, capacity, pins: Pins() })
+    add(header)
+    add(header)
     add(slots.encode(:end(ring.start), 0))
     for index in 1..=capacity { add(slots.encode(:blank(ring.start), SlotIndex(index))) }
   })
@@ -159,14 +160,17 @@ fn is_unchanged(file: io.File, current: Current, state: Ring) -> Bool {
     and read_slot(file, state.position.spare) == :end(state.position)
 }
 
-// Writes both copies, so that damage to one loses no pin.
+// Writes both copies, so that damage to one loses no pin. A copy whose sync failed still reads
+// back, so a last write, which gives them the same generation, shows that both are on the disk.
 fn Writer.write_header(edit self, pins: Pins) {
   Current { header, weaker, .. } = copy @current
   earlier = Header { ..header, pins, generation: header.generation +% 1 }
   later = Header { ..earlier, generation: header.generation +% 2 }
-  @write(header_offset(weaker), headers.encode(earlier))
-  @write(header_offset(weaker.other()), headers.encode(later))
-  @current = Current { header: later, weaker: weaker.other(), is_mirrored: true }
+  in_second = if weaker == :second { earlier } else { later }
+  @write_copy(weaker, earlier)
+  @write_copy(weaker.other(), later)
+  @write_copy(:first, in_second)
+  @current = Current { header: in_second, weaker: :first, is_mirrored: true }
 }
 
 // A sync alone wouldn't do. If the last run's sync failed, the event reads back from memory, but
@@ -198,6 +202,10 @@ fn Writer.write_event(edit self, payload: Payload) -> Number {
 // Once this is on the disk, damage to the newest event can't be mistaken for a write that was cut
 // short. So an event is acknowledged only after it.
 fn Writer.write_end(self) { @write_slot(@state.position.spare, :end(@state.position)) }
+
+fn Writer.write_copy(self, side: Side, header: Header) {
+  @write(header_offset(side), headers.encode(header))
+}
 
 fn Writer.write_slot(self, index: SlotIndex, record: Record) {
   @write(slot_offset(index), slots.encode(record, index))

@@ -1,11 +1,5 @@
 // These tests put faults in the disk under the store. Each event's payload is made from its number.
-import system { FakeDisk }
-
-fn garbling_disk() -> FakeDisk {
-  var disk = FakeDisk.new()
-  disk.garbles_torn_writes = true
-  disk
-}
+import ./disks { garbling_disk }
 
 with Fs, Disk, FileInfo, FileControl = garbling_disk()
 
@@ -82,7 +76,7 @@ test "two power cuts in a row, as pins are saved, lose no pin that was acknowled
   var acknowledged = pin_names()
   for name in [PinName("a"), PinName("b")] {
     before = pin_names()
-    Disk.power_loss_after = each(0..10)
+    Disk.power_loss_after = each(0..14)
     {
       pin("ring", Pin { name, stretch: Stretch { first: 2, last: 2 } })
       acknowledged.push(name)
@@ -101,12 +95,12 @@ test "a pin whose sync failed doesn't put an earlier pin at risk" {
   create_with(capacity: 2, events: 2)
   add_many_pins()
   before = pin_names()
-  Disk.failing_changes = [each(2, 4)]  // The sync of one copy or the other.
+  Disk.failing_changes = [each(2, 4, 6)]  // The sync of each of the three writes.
   expect pin("ring", Pin { name: "a", stretch: Stretch { first: 2, last: 2 } }) fails io.Error {
     ..,
   }
 
-  Disk.power_loss_after = each(0..10)
+  Disk.power_loss_after = each(0..14)
   pin("ring", Pin { name: "b", stretch: Stretch { first: 2, last: 2 } }) catch io.Error(_) {}
   Disk.restart(each(0..6))
   expect pin_names().first_items(before.size) == before
@@ -195,4 +189,33 @@ test "a power cut as a damaged slot is reused doesn't free the number that it he
   _ = append_next() catch io.Error(_) { 0 }
   Disk.restart(each(0, 1, garbles))
   expect append_next() > 5
+}
+
+test "a release whose sync failed isn't undone once its event has been given up" {
+  create_with(capacity: 2, events: 2)
+  pin("ring", Pin { name: "a", stretch: Stretch { first: 1, last: 1 } })
+  Disk.failing_changes = [each(2, 4, 6)]  // The sync of each of the three writes.
+  expect release("ring", "a") fails io.Error { .. }
+
+  // The first cut takes back that write, and the second may tear the other copy as it's repaired.
+  Disk.power_loss_after = each(0..12)
+  _ = append_next() catch io.Error(_) { 0 }
+  Disk.restart(0)
+  Disk.power_loss_after = 2
+  expect append_next() fails io.Error { .. }
+  Disk.restart(each(0..4))
+  expect held().has(1) or pin_names() == []
+}
+
+test "a header from when the copies never shared a generation is read, and then mirrored" {
+  create_with(capacity: 2, events: 2)
+  pin("ring", Pin { name: "a", stretch: Stretch { first: 1, last: 1 } })
+  file = io.open_to_write("ring")
+  header = read_header(file).header
+  later = Header { ..header, generation: header.generation + 1 }
+  file.write_at(header_offset(each(Side.all)), headers.encode(later))
+
+  expect not read_header(file).is_mirrored and pin_names() == ["a"]
+  expect append_next() == 3 and held() == [1, 3]
+  expect read_header(file).is_mirrored and pin_names() == ["a"]
 }
