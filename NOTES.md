@@ -1,6 +1,12 @@
 # Notes
 
 ## Open questions
+- **Is it acceptable that damage can make an acknowledged number be given out again?** It happens
+  only if no whole slot records that number, which takes the loss of both the newest event and the
+  end marker. Damage can take both, or a power cut can take one after damage has taken the other.
+  The file then can't show how far the log had got. With a ring of 4 that has 1 to 3 pinned and has
+  reached 50, damage to the other two slots makes `read` name only 4 as lost, and the next event is
+  5. Ruling that out would take another record of the number, and another write for each event.
 - **How many pins are needed?** They live in the fixed-size file, so there has to be a limit. It's
   100 at once, each of any length, with names of up to 60 bytes.
 - **Which states are valid?** The spec lists none, so any one word of up to 200 bytes is taken as a
@@ -13,7 +19,7 @@
 ## Rules that must always hold
 1. A half-written or damaged event is never shown.
 2. After any crash, the log carries on from the newest complete event, and an acknowledged number is
-   never given out again.
+   never given out again. Damage can defeat this, in the one way that's given above.
 3. An acknowledged event stays until it's the oldest one that isn't pinned, and its space is needed.
 4. A pinned event is never overwritten.
 5. An acknowledged pin survives any crash, and lasts until it's released.
@@ -36,6 +42,7 @@
 - A damaged slot is reused after the blank ones and before any event, but none is while a pinned
   event is lost. A lost event is reported until its turn to be overwritten has passed.
 - If the end marker is unreadable and other slots are too, a number is skipped for each of those,
-  since it may have held a newer event. So the list of lost events can then be too long.
+  since it may have held a newer event. That's a guess, so the list of lost events can then be too
+  long. It can also be too short, and numbers repeat, if those slots held one event after another.
 - Nothing is read or written if both headers are damaged, if the file has the wrong size, or if the
   disk fails a read.

@@ -3,11 +3,11 @@
 // the step or from after it.
 import io
 import random
-import system { FakeDisk }
+import ./disks { garbling_disk }
 import ./pins { Pin, PinName, Stretch }
 import ./store
 
-with Fs, Disk, FileInfo, FileControl = FakeDisk.new()
+with Fs, Disk, FileInfo, FileControl = garbling_disk()
 
 type Name = a | b | c
 type Small = Int where 0 <= it <= 3

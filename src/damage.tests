@@ -1,0 +1,165 @@
+// Mixes damage to slots with power cuts and disk errors, on generated steps, and checks after each
+// that no harm was done beyond the damage itself. Each event's payload says which step logged it.
+import io
+import random
+import ./disks { garbling_disk }
+import ./pins { Pin, Pins, Stretch }
+import ./slots { Number, Record, SlotIndex }
+import ./store
+
+with Fs, Disk, FileInfo, FileControl = garbling_disk()
+
+fn slot_at(index: Int) -> Int { 16384 + index * 512 }
+
+// What the store shows, and the bytes behind it.
+data View {
+  events: List<store.Entry>,
+  lost: List<Stretch>,
+  pins: Pins,
+  spare: Int,
+  bytes: List<u8>,
+}
+
+fn look() -> View {
+  (state, events) = store.read("ring", _ => true)
+  bytes = io.read("ring")
+  View { events, lost: state.lost(), pins: state.pins, spare: state.position.spare, bytes }
+}
+
+fn View.holds(self, number: Int) -> Bool { @events.any(event => event.number == number) }
+fn View.calls_lost(self, number: Int) -> Bool { @lost.any(stretch => stretch.has(number)) }
+fn View.slot_count(self) -> Int { (@bytes.size - slot_at(0)) / 512 }
+fn View.slot(self, index: Int) -> [u8] { @bytes[slot_at(index)..slot_at(index + 1)] }
+fn View.record(self, index: Int) -> Record? { slots.decode(@slot(index), SlotIndex(index)) }
+
+fn View.has_lost_a_pinned_event(self) -> Bool {
+  @pins.all.any(pin => any number in pin.stretch.first..=pin.stretch.last { not @holds(number) })
+}
+
+// An append that finishes leaves the end marker, and none of the blanks that it wrote.
+fn View.has_unfinished_append(self) -> Bool {
+  @record(@spare) is not some(:end(_))
+    or any index in 0..@slot_count() { @record(index) is some(:blank(at)) and at.newest > 0 }
+}
+
+// Whether any whole slot shows that the log has reached this number.
+fn View.records(self, number: Int) -> Bool {
+  any index in 0..@slot_count() {
+    @record(index) is some(:blank(at) | :event(at, _) | :end(at)) and at.newest >= number
+  }
+}
+
+// What the store has promised so far.
+data Promises {
+  events: List<store.Entry> = [],  // acknowledged, and not yet given up
+  newest: Number = 0,
+  overwritten: Number = 0,
+}
+
+// Every event that was acknowledged reads back, or is named as lost until its turn has passed.
+fn Promises.check(self, view: View) {
+  for event in @events {
+    has_had_its_turn = event.number <= @overwritten and not view.pins.protects(event.number)
+    expect view.events.has(event)
+      or (not view.holds(event.number) and (view.calls_lost(event.number) or has_had_its_turn))
+  }
+
+  expect view.events.all(event => not view.calls_lost(event.number))
+  expect every i in 1..view.events.size { view.events[i - 1].number < view.events[i].number }
+}
+
+// The one limit that NOTES.md gives: a number that no whole slot records may be used again.
+fn Promises.forget_unrecorded(edit self, view: View) {
+  while @newest > 0 and not view.records(@newest) { @newest -= 1 }
+  newest = @newest
+  @events.retain(event => event.number <= newest)
+}
+
+fn spoil_a_slot(edit rng: random.Rng, edit promises: Promises, before: View) {
+  index = rng.below(before.slot_count())
+  file = io.open_to_write("ring")
+  file.write_at(slot_at(index) + rng.below(500), "damage")
+  file.sync()
+  promises.forget_unrecorded(look())
+}
+
+fn run_a_command(edit rng: random.Rng, edit promises: Promises, before: View, step: Int) {
+  fault = rng.below(6)
+  if fault < 2 { Disk.power_loss_after = rng.below(10) }
+  if fault == 2 { Disk.failing_changes = [rng.below(10)] }
+
+  name = pins.PinName("pin{rng.below(2)}")
+  action = rng.below(6)
+  {
+    if action == 0 and not before.events.is_empty() {
+      first = before.events[rng.below(before.events.size)].number
+      store.pin("ring", Pin { name, stretch: Stretch { first, last: first + rng.below(2) } })
+    } else if action == 1 {
+      store.release("ring", name)
+    } else {
+      payload = slots.Payload("step {step}".into_bytes())
+      number = store.append("ring", payload)
+      expect number > promises.newest
+      promises.newest = number
+      promises.events.push(store.Entry { number, payload })
+    }
+  } catch e {
+    match e {
+      io.Error(_) => expect fault <= 2
+      store.Unusable(reason) => panic("{reason}")
+      else => {}  // The model's tests check the refusals.
+    }
+  }
+
+  Disk.failing_changes = []
+  if fault < 2 { Disk.restart(rng.below(256)) }
+  after = look()
+
+  // At most one event has gone, and it's the oldest that wasn't pinned.
+  oldest = before.events.first_where(event => not before.pins.protects(event.number))
+  gone = before.events.filter(
+    event => not after.events.has(event)
+      and (promises.events.has(event) or before.pins.protects(event.number))
+  )
+  if gone.first() is some(event) {
+    expect gone.size == 1 and event == oldest
+    promises.events.retain(other => other != event)
+  }
+
+  if oldest is some(event) and not after.holds(event.number) {
+    promises.overwritten = max(promises.overwritten, event.number)
+  }
+
+  if before.has_lost_a_pinned_event() and after.has_lost_a_pinned_event() {
+    for index in 0..before.slot_count() {
+      if before.record(index) is none and index != before.spare {
+        expect after.slot(index) == before.slot(index)
+      }
+    }
+  }
+
+  // A power cut can garble the last record of an event that was already lost. But a blank takes
+  // that record over, unless damaged slots are being kept, or an earlier append was interrupted
+  // too.
+  has_no_blank = before.has_lost_a_pinned_event() or before.has_unfinished_append()
+  if fault < 2 and has_no_blank and not before.holds(promises.newest) {
+    promises.forget_unrecorded(after)
+  }
+}
+
+test "damage, power cuts and disk errors together take only what was damaged" (seed: u16) {
+  var rng = random.new(seed), promises = Promises {}
+  store.create("ring", 1 + rng.below(10))
+  size = look().bytes.size
+  for step in 0..100 {
+    if rng.below(6) == 0 {
+      spoil_a_slot(edit rng, edit promises, look())
+    } else {
+      run_a_command(edit rng, edit promises, look(), step)
+    }
+
+    view = look()
+    promises.check(view)
+    expect view.bytes.size == size
+  }
+}
