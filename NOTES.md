@@ -40,7 +40,10 @@
 - `read` and `status` never change the file, and report damage anywhere in it. The other commands
   carry on past damaged slots without a word.
 - A damaged slot is reused after the blank ones and before any event, but none is while a pinned
-  event is lost. A lost event is reported until its turn to be overwritten has passed.
+  event is lost. The exception is the slot where the end marker seems to belong, which is always
+  written. If the marker was lost along with the newest events, that slot held one of them.
+- A lost event is named while it's pinned, or until a newer one has been overwritten. So an old one
+  that has been released is only counted as an unreadable slot.
 - If the end marker is unreadable and other slots are too, a number is skipped for each of those,
   since it may have held a newer event. That's a guess, so the list of lost events can then be too
   long. It can also be too short, and numbers repeat, if those slots held one event after another.

@@ -290,6 +290,53 @@ test "a bad block that takes the newest events and the marker doesn't free their
   })
 }
 
+// This is the limit that NOTES.md gives. Two slots take turns at holding the newest event and the
+// marker, so with both gone the file is the same however far the log had got.
+test "among pins, a number is only given out again if its event and the marker are both lost"
+    with scenarios {
+  (spoiled, expected, next) = each<(List<Int>, CommandResult, Int)>(
+    ([3], damaged_read([1, 2, 3], slots: 1, lost: "50"), 51),
+    ([4], CommandResult { stdout: lines_for([1, 2, 3, 50]) }, 51),
+    ([3, 4], damaged_read([1, 2, 3], slots: 1, lost: "4"), 5),
+  )
+  with_tool(() => {
+    create_ring(4, events: 4)
+    _ = output_of("pin ring a 1 3")
+    expect run_command("feed ring", input: input_for(5, 50)).stdout == numbers_from(5, 50)
+    for index in spoiled { flip_bit(slot_at(index) + 40) }
+    expect run_command("read ring") == expected
+    append_events(next, next)
+  })
+}
+
+test "a released event that has outlived its turn is reported as damage, but not by number"
+    with scenarios {
+  with_tool(() => {
+    create_ring(3, events: 3)
+    _ = output_of("pin ring a 1 1")
+    append_events(4, 6)
+    flip_bit(slot_at(0) + 40)
+    expect run_command("read ring") == damaged_read([5, 6], slots: 1, lost: "1")
+
+    _ = output_of("release ring a")
+    expect run_command("read ring") == damaged_read([5, 6], slots: 1, lost: "none known")
+  })
+}
+
+test "if the marker is lost with the newest event, its pin keeps its number but not its slot"
+    with scenarios {
+  with_tool(() => {
+    create_ring(3, events: 3)
+    _ = output_of("pin ring a 3 3")
+    flip_bit(slot_at(2) + 40)
+    flip_bit(slot_at(3) + 40)
+    markers_remains = copy ring_bytes()[slot_at(3)..]
+    append_events(4, 4)
+    expect run_command("read ring") == damaged_read([2, 4], slots: 1, lost: "3")
+    expect ring_bytes()[slot_at(3)..] == markers_remains
+  })
+}
+
 test "what's left of a damaged pinned event is kept until the release" with scenarios {
   with_tool(() => {
     create_ring(3, events: 3)
