@@ -5,6 +5,7 @@ import io
 import random
 import ./disks { garbling_disk }
 import ./pins { Pin, PinName, Stretch }
+import ./slots
 import ./store
 
 with Fs, Disk, FileInfo, FileControl = garbling_disk()
@@ -13,8 +14,9 @@ type Name = a | b | c
 type Small = Int where 0 <= it <= 3
 type Operation = Int where 0 <= it <= 8
 
-// A pin ends `age` events before the newest, and covers `more` events before that too.
-type Action = append | pin(Name, age: Small, more: Small) | release(Name)
+// A pin ends `age` events before the newest, and covers `more` events before that too. A feed
+// appends through one Appender for the whole run, which remembers the ring while others change it.
+type Action = append | feed | pin(Name, age: Small, more: Small) | release(Name)
 type Fault = no_fault | power_cut(after: Operation, seed: u8) | disk_error(after: Operation)
 data Step { action: Action, fault: Fault }
 type Steps = List<Step> where it.size <= 40
@@ -33,7 +35,7 @@ fn Model.stretch(self, age: Int, more: Int) -> (Int, Int) {
 fn Model.after(self, action: Action, capacity: Int) -> Model? {
   var next = copy self
   match action {
-    :append => {
+    :append | :feed => {
       if @events.size == capacity {
         next.events.remove(try @events.find_where(number => not @is_pinned(number)))
       }
@@ -54,11 +56,15 @@ fn Model.after(self, action: Action, capacity: Int) -> Model? {
   next
 }
 
-fn perform(action: Action, model: Model) {
+fn perform(action: Action, model: Model, edit appender: store.Appender) {
   match action {
     :append => {
       number = store.append("ring", "{model.newest + 1}".into_bytes())
       expect number == model.newest + 1
+    }
+    :feed => {
+      numbers = appender.append("ring", [slots.Payload("{model.newest + 1}".into_bytes())])
+      expect numbers == [model.newest + 1]
     }
     :pin(name, age, more) => {
       (first, last) = model.stretch(age, more)
@@ -83,7 +89,7 @@ fn observed() -> Model {
 
 type Outcome = done | refused | interrupted
 
-fn outcome_of(step: Step, model: Model) -> Outcome {
+fn outcome_of(step: Step, model: Model, edit appender: store.Appender) -> Outcome {
   match step.fault {
     :no_fault => {}
     :power_cut(after, _) => Disk.power_loss_after = after
@@ -91,7 +97,7 @@ fn outcome_of(step: Step, model: Model) -> Outcome {
   }
 
   var outcome: Outcome = :done
-  perform(step.action, model) catch e {
+  perform(step.action, model, edit appender) catch e {
     outcome = match e {
       io.Error(_) => :interrupted
       store.Unusable(reason) => panic("{reason}")
@@ -111,10 +117,10 @@ fn settle() {
 
 fn check_against_model(capacity: Int, steps: [Step]) {
   store.create("ring", capacity)
-  var model = Model {}
+  var model = Model {}, appender = store.Appender()
   for step in steps {
     next = model.after(step.action, capacity)
-    outcome = outcome_of(step, model)
+    outcome = outcome_of(step, model, edit appender)
     found = observed()
     match outcome {
       :done => expect found == next
@@ -145,6 +151,7 @@ test "the store agrees with a plain list over many laps" (seed: u8) {
     action: Action = match rng.below(8) {
       0 | 1 => :pin(name, rng.below(4), rng.below(4))
       2 => :release(name)
+      3 | 4 | 5 => :feed
       else => :append
     }
 
