@@ -50,6 +50,18 @@ pub fn current(first: Header?, second: Header?) -> Current? {
     (if chosen.weaker == :first { second } else { first }) is not none
   }
 
+  // A lone whole copy is in force, and of two, the later one, which is then the first to be
+  // written.
+  claim if result is some(chosen) { first == chosen.header or second == chosen.header }
+  claim if result is some(chosen) and first is some(a) and second is some(b) {
+    (if is_later(a, b) { chosen.header == a and chosen.weaker == :first })
+      and (if is_later(b, a) { chosen.header == b and chosen.weaker == :second })
+  }
+
+  claim if result is some(chosen) {
+    chosen.is_mirrored == (first == second) and if chosen.is_mirrored { chosen.weaker == :first }
+  }
+
   a = first else return Current { header: try second, weaker: :first, is_mirrored: false }
   b = second else return Current { header: a, weaker: :second, is_mirrored: false }
   is_mirrored = a == b
@@ -60,13 +72,50 @@ pub fn current(first: Header?, second: Header?) -> Current? {
   }
 }
 
+// Generations wrap around, so the later one is ahead by less than half of their range.
+spec fn is_later(header: Header, other: Header) -> Bool {
+  0 < (Int(header.generation) - Int(other.generation)).floor_mod(1 << 32) < 1 << 31
+}
+
+// Whether the bytes are this header's, in the layout at the top of this file.
+spec fn spells(bytes: [u8], header: Header) -> Bool {
+  bytes.size == header_size
+    and bytes[..8] == signature.bytes
+    and bytes.load_le32(8) == crc.crc32c(0, bytes[12..])
+    and spells_counts(bytes, header)
+    and every i, pin in header.pins.all { spells_pin(bytes, pins_offset + i * pin_size, pin) }
+}
+
+spec fn spells_counts(bytes: [u8], header: Header) -> Bool {
+  bytes.size == header_size
+    and bytes.load_le32(12) == header.generation
+    and bytes.load_le32(16) == header.capacity
+    and bytes.load_le32(20) == header.pins.all.size
+}
+
+spec fn spells_pin(bytes: [u8], at: Int, pin: Pin) -> Bool {
+  0 <= at <= bytes.size - pin_size
+    and bytes.load_le64(at) == pin.stretch.first
+    and bytes.load_le64(at + 8) == pin.stretch.last
+    and bytes.load_le32(at + 16) == pin.name.size
+    and bytes[at + name_offset..at + name_offset + pin.name.size] == pin.name.bytes
+}
+
 pub fn encode(header: Header) -> [u8; header_size] {
+  claim spells(result, header)
+  claim decode(result) == header
+
   var bytes = [u8(0); header_size]
   bytes[..8].copy_from(signature)
   bytes.store_le32(12, header.generation)
   bytes.store_le32(16, u32(header.capacity))
   bytes.store_le32(20, u32(header.pins.all.size))
   for i, pin in header.pins.all {
+    invariant bytes[..8] == signature.bytes and spells_counts(bytes, header)
+    invariant every j in 0..i {
+      spells_pin(bytes, pins_offset + j * pin_size, header.pins.all[j])
+    }
+
     at = pins_offset + i * pin_size
     bytes.store_le64(at, u64(pin.stretch.first))
     bytes.store_le64(at + 8, u64(pin.stretch.last))
@@ -80,11 +129,19 @@ pub fn encode(header: Header) -> [u8; header_size] {
 
 // Returns none if the bytes are half-written, damaged or not a ring file's.
 pub fn decode(bytes: [u8]) -> Header? {
+  claim every header: Header {
+    if spells(bytes, header) { result == header }
+  }
+
   if bytes.size != header_size or not bytes.starts_with(signature) { return none }
   if bytes.load_le32(8) != crc.crc32c(0, bytes[12..]) { return none }
 
   var all = Pins()
   for i in 0..Int(bytes.load_le32(20)) {
+    invariant every header: Header {
+      if spells(bytes, header) { all.all == header.pins.all[..i] }
+    }
+
     at = pins_offset + i * pin_size
     all.add(try decode_pin(try bytes.slice(at, at + pin_size))) catch _ { return none }
   }
@@ -94,6 +151,10 @@ pub fn decode(bytes: [u8]) -> Header? {
 }
 
 fn decode_pin(bytes: [u8]) -> Pin? {
+  claim every pin: Pin {
+    if spells_pin(bytes, 0, pin) { result == pin }
+  }
+
   first = try Number.of(try bytes.le64(0))
   last = try Number.of(try bytes.le64(8))
   if not 1 <= first <= last { return none }

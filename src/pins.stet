@@ -35,6 +35,10 @@ pub PinRefusal is Shown {
 }
 
 pub type Pins { pub readonly all: List<Pin> = [] } where all.size <= max_pins
+  // No two pins share a name.
+  claim every i in 0..@all.size {
+    every j in 0..i { @all[j].name != @all[i].name }
+  }
 
 pub Pins is Equal
 
@@ -56,6 +60,12 @@ pub fn Pins.named(self, name: PinName) -> Pin fails PinRefusal {
 pub fn Pins.add(edit self, pin: Pin) fails PinRefusal {
   claim if succeeds { @all.has(pin) } else { @all == old @all }
   claim every earlier in old @all { @all.has(earlier) }
+  claim @all == old @all or @all == old @all + [pin]
+
+  // A new name is always taken in, if there's room.
+  claim if old @all.size < max_pins and every other in old @all { other.name != pin.name } {
+    succeeds and @all == old @all + [pin]
+  }
 
   if @all.first_where(other => other.name == pin.name) is some(other) {
     if other == pin { return }
