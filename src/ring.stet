@@ -281,14 +281,44 @@ pub fn Ring.advance(edit self) -> Slot fails Refusal {
 }
 
 // Returns the numbers of the events that the ring holds, in order.
-pub fn Ring.numbers(self) -> List<Number> { numbers_in(@slots) }
+pub fn Ring.numbers(self) -> List<Number> {
+  claim result.is_sorted()
+  claim every number: Number { result.has(number) == holds(@slots, number) }
+
+  numbers_in(@slots)
+}
 
 // Returns the first part of the stretch that the ring doesn't hold, or none if it holds it all.
-pub fn Ring.first_gap(self, stretch: Stretch) -> Stretch? { gaps(@numbers(), stretch).first() }
+pub fn Ring.first_gap(self, stretch: Stretch) -> Stretch? {
+  claim every number: Number {
+    if result is some(gap) {
+      if gap.has(number) { stretch.has(number) and not holds(@slots, number) }
+    } else {
+      if stretch.has(number) { holds(@slots, number) }
+    }
+  }
+
+  gaps(@numbers(), stretch).first()
+}
+
+pub spec fn holds(slots: [Slot], number: Number) -> Bool { slots.has(:event(number)) }
+
+spec fn covers(stretches: [Stretch], number: Int) -> Bool {
+  any stretch in stretches { stretch.first <= number <= stretch.last }
+}
+
+// Whether the ring should have this event, and doesn't.
+spec fn is_lost(ring: Ring, number: Number) -> Bool {
+  (ring.position.overwritten < number <= ring.position.newest
+      or is_pinned(:event(number), ring.pins))
+    and not holds(ring.slots, number)
+}
 
 // Returns the events that damage has taken. Events are overwritten oldest first, so all those after
 // the last to be overwritten should be here, as should all that are pinned.
 pub fn Ring.lost(self) -> List<Stretch> {
+  claim every number: Number { covers(result, number) == is_lost(self, number) }
+
   var expected = @pins.stretches()
   if @position.overwritten < @position.newest {
     expected.push(Stretch { first: @position.overwritten + 1, last: @position.newest })
@@ -299,9 +329,20 @@ pub fn Ring.lost(self) -> List<Stretch> {
 
 // Returns the parts of the stretches that no slot holds, in order and with none repeated.
 fn missing_from(slots: [Slot], stretches: [Stretch]) -> List<Stretch> {
+  claim every number: Number {
+    covers(result, number) == (covers(stretches, number) and not holds(slots, number))
+  }
+
   numbers = numbers_in(slots)
+  in_order = stretches.sorted_by(stretch => stretch.first)
   var missing = List<Stretch>(), checked: Number = 0
-  for stretch in stretches.sorted_by(stretch => stretch.first) {
+  for i, stretch in in_order {
+    invariant every done in in_order[..i] { done.last <= checked }
+    invariant checked == 0 or any done in in_order[..i] { done.last == checked }
+    invariant every number: Number {
+      covers(missing, number) == (covers(in_order[..i], number) and not numbers.has(number))
+    }
+
     if stretch.last <= checked { continue }
     missing.append(gaps(numbers, Stretch { ..stretch, first: max(stretch.first, checked + 1) }))
     checked = stretch.last
@@ -311,8 +352,13 @@ fn missing_from(slots: [Slot], stretches: [Stretch]) -> List<Stretch> {
 }
 
 fn numbers_in(slots: [Slot]) -> List<Number> {
+  claim result.is_sorted()
+  claim every number: Number { result.has(number) == holds(slots, number) }
+
   var numbers = List<Number>()
-  for slot in slots {
+  for i, slot in slots {
+    invariant every number: Number { numbers.has(number) == holds(slots[..i], number) }
+
     if slot is :event(number) { numbers.push(number) }
   }
 
@@ -322,8 +368,21 @@ fn numbers_in(slots: [Slot]) -> List<Number> {
 
 // Returns the parts of the stretch that aren't among the sorted numbers.
 fn gaps(numbers: [Number], stretch: Stretch) -> List<Stretch> {
+  proved require numbers.is_sorted()
+  claim every number: Number {
+    covers(result, number) == (stretch.has(number) and not numbers.has(number))
+  }
+
   var missing = List<Stretch>(), next: Int = stretch.first
-  for number in numbers[numbers.partition_point(number => number < stretch.first)..] {
+  below = numbers.partition_point(number => number < stretch.first)
+  for i in below..numbers.size {
+    invariant next == if i == below { stretch.first } else { numbers[i - 1] + 1 }
+    invariant stretch.first <= next <= stretch.last + 1
+    invariant every other: Number {
+      covers(missing, other) == (stretch.first <= other < next and not numbers.has(other))
+    }
+
+    number = numbers[i]
     if number > stretch.last { break }
     if number > next { missing.push(Stretch { first: next, last: number - 1 }) }
     next = number + 1
