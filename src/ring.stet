@@ -40,7 +40,7 @@ pub type Survey {
 }
   // No whole event is newer than the one that the log carries on from.
   claim every slot in @slots {
-    if slot is :event(number) { number <= @latest.newest }
+    if slot is :event(number) { 1 <= number <= @latest.newest }
   }
 
 pub fn Survey.new() -> Survey { Survey {} }
@@ -60,6 +60,15 @@ pub fn Survey.add(edit self, record: Record?) {
   claim @latest == old @latest
     or record is some(:blank(position) | :event(position, _) | :end(position))
       and @latest == position
+
+  // The log carries on from no earlier than any whole record, unless that's a misplaced marker.
+  claim match record {
+    some(:blank(position) | :event(position, _)) => @latest.newest >= position.newest
+    some(:end(position)) => position.spare != old @slots.size or @latest.newest >= position.newest
+    none => @slots[old @slots.size] is :damaged
+  }
+
+  claim (@slots[old @slots.size] is :blank) == (record is some(:blank(_)))
 
   match record {
     some(:blank(position)) => {
@@ -90,7 +99,7 @@ pub type Ring {
 
   // The next number is new, and isn't pinned.
   claim every slot in @slots {
-    if slot is :event(number) { number <= @position.newest }
+    if slot is :event(number) { 1 <= number <= @position.newest }
   }
   claim every pin in @pins.all { pin.stretch.last <= @position.newest }
 
@@ -99,6 +108,13 @@ pub type Ring {
   claim has_no_repeats(@queue.into_list())
   claim is_in_turn(@queue.into_list(), @slots)
   claim has_all_reusable(@queue.into_list(), @slots, @pins)
+
+  // It has every damaged slot too, unless a pinned event is lost, and then it has none.
+  claim if lacks_pinned(@slots, @pins) {
+    has_no_damaged(@queue.into_list(), @slots)
+  } else {
+    has_all_damaged(@queue.into_list(), @slots)
+  }
 
 spec fn has_only_reusable(queue: [SlotIndex], slots: [Slot], pins: Pins) -> Bool {
   every index in queue {
@@ -130,6 +146,23 @@ spec fn has_all_reusable(queue: [SlotIndex], slots: [Slot], pins: Pins) -> Bool 
   }
 }
 
+spec fn has_no_damaged(queue: [SlotIndex], slots: [Slot]) -> Bool {
+  every index in queue { index < slots.size and slots[index] is not :damaged }
+}
+
+spec fn has_all_damaged(queue: [SlotIndex], slots: [Slot]) -> Bool {
+  every index, slot in slots {
+    if slot is :damaged {
+      any queued in queue { queued == index }
+    }
+  }
+}
+
+// Whether a pinned event is lost.
+pub spec fn lacks_pinned(slots: [Slot], pins: Pins) -> Bool {
+  any number: Number { is_pinned(:event(number), pins) and not holds(slots, number) }
+}
+
 spec fn is_pinned(slot: Slot, pins: Pins) -> Bool {
   slot is :event(number) and any pin in pins.all { pin.stretch.first <= number <= pin.stretch.last }
 }
@@ -139,7 +172,17 @@ spec fn is_unpinned(slot: Slot, pins: Pins) -> Bool {
 }
 
 pub fn recover(take survey: Survey, pins: Pins) -> (Ring, Ending) fails Inconsistent {
-  claim if succeeds { result.0.position.newest >= old survey.latest.newest }
+  claim if succeeds {
+    result.0.position.newest >= old survey.latest.newest
+      and result.0.position.overwritten == old survey.latest.overwritten
+      and result.0.position.spare == old survey.latest.spare
+  }
+
+  // No number is skipped unless a pin names it, or the marker is missing and a slot is damaged.
+  claim if succeeds and result.0.position.newest > old survey.latest.newest {
+    is_pinned(:event(result.0.position.newest), pins)
+      or (not old survey.is_marked and (old survey.slots).has(:damaged))
+  }
 
   // Recovery keeps the pins, and gives up no slot but the spare, which never has a pinned event.
   claim if succeeds {
@@ -195,15 +238,25 @@ pub fn recover(take survey: Survey, pins: Pins) -> (Ring, Ending) fails Inconsis
 fn reuse_order(slots: [Slot], pins: Pins) -> List<SlotIndex> {
   claim has_only_reusable(result, slots, pins) and has_all_reusable(result, slots, pins)
   claim has_no_repeats(result) and is_in_turn(result, slots)
+  claim if lacks_pinned(slots, pins) {
+    has_no_damaged(result, slots)
+  } else {
+    has_all_damaged(result, slots)
+  }
 
   // While a pinned event is lost, any damaged slot may hold what's left of it.
-  keeps_damaged = slots.has(:damaged) and not missing_from(slots, pins.stretches()).is_empty()
+  keeps_damaged = slots.has(:damaged) and has_lost_pinned(slots, pins)
 
   var order = List<SlotIndex>()
   for index, slot in slots {
     invariant every queued in order { queued < index }
     invariant has_only_reusable(order, slots, pins) and has_no_repeats(order)
     invariant has_all_reusable(order, slots[..index], pins)
+    invariant if keeps_damaged {
+      has_no_damaged(order, slots)
+    } else {
+      has_all_damaged(order, slots[..index])
+    }
 
     is_reusable = match slot {
       :spare => false
@@ -217,6 +270,14 @@ fn reuse_order(slots: [Slot], pins: Pins) -> List<SlotIndex> {
 
   order.sort_by_int(index => turn(slots[index]))
   order
+}
+
+fn has_lost_pinned(slots: [Slot], pins: Pins) -> Bool {
+  claim result == lacks_pinned(slots, pins)
+
+  missing = missing_from(slots, pins.stretches())
+  prove if missing.first() is some(gap) { covers(missing, gap.first) }
+  not missing.is_empty()
 }
 
 // Slots with a lower turn are reused first.
@@ -258,6 +319,28 @@ pub fn Ring.advance(edit self) -> Slot fails Refusal {
       slot is not :blank
         and if slot is :event(number) and number < given_up { is_pinned(slot, @pins) }
     }
+  }
+
+  // While a pinned event is lost, no damaged slot is reused. Otherwise they go before any event.
+  claim lacks_pinned(@slots, @pins) == lacks_pinned(old @slots, @pins)
+  claim if lacks_pinned(old @slots, @pins) {
+    if succeeds { result is not :damaged }
+  } else if fails Refusal.full or (succeeds and result is :event(_)) {
+    not (old @slots).has(:damaged)
+  }
+
+  // The event that's given up is the only one whose turn passes, and it isn't then taken for lost.
+  claim if succeeds {
+    @position.overwritten
+      == if result is :event(number) and number > old @position.overwritten {
+        number
+      } else {
+        old @position.overwritten
+      }
+  }
+
+  claim every number: Number {
+    if is_lost(self, number) { is_lost(old self, number) }
   }
 
   // It's refused as full only if there's no blank slot, and every event is pinned.
