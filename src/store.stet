@@ -86,6 +86,11 @@ pub fn Appender.append(edit self, path: Path, payloads: [Payload]) -> List<Numbe
     Writer.write_event.calls.size == payloads.size and result.size == payloads.size
   }
 
+  // A header that it repairs has the pins that it found.
+  claim before Writer.write_header(_, saved) {
+    last read_header returned found and saved == found.header.pins
+  }
+
   var writer = Writer.open(path, @known.take()), numbers = List<Number>()
   for payload in payloads { numbers.push(writer.write_event(payload)) }
   writer.write_end()
@@ -107,8 +112,23 @@ pub fn pin(path: Path, new_pin: Pin) {
     io.File.write_at never failed and after io.File.write_at returned _ { io.File.sync returned _ }
   }
 
+  // It saves the new pin, and no header that it writes drops or changes another.
   claim if succeeds {
-    any Writer.write_header(_, saved) returned _ { saved.all.has(new_pin) }
+    last Writer.write_header(_, saved) returned _ and saved.all.has(new_pin)
+  }
+
+  claim before Writer.write_header(_, saved) {
+    last read_header returned found
+      and (saved == found.header.pins or saved.all == found.header.pins.all + [new_pin])
+  }
+
+  // It succeeds only if the ring holds the whole stretch.
+  claim if succeeds {
+    any Writer.open returned writer {
+      every number: Number {
+        if new_pin.stretch.has(number) { ring.holds(writer.state.slots, number) }
+      }
+    }
   }
 
   var writer = Writer.open(path)
@@ -123,6 +143,17 @@ pub fn release(path: Path, name: PinName) {
     io.File.write_at never failed and after io.File.write_at returned _ { io.File.sync returned _ }
   }
 
+  // It saves a header without that pin, and no header that it writes drops or changes another.
+  claim if succeeds {
+    last Writer.write_header(_, saved) returned _ and every kept in saved.all { kept.name != name }
+  }
+
+  claim before Writer.write_header(_, saved) {
+    last read_header returned found
+      and (saved == found.header.pins
+        or saved.all == found.header.pins.all.filter(other => other.name != name))
+  }
+
   var writer = Writer.open(path)
   var pins = copy writer.state.pins
   pins.release(name)
@@ -135,6 +166,17 @@ type Writer { file: io.File, current: Current, state: Ring }
 // First finishes whatever the last run left undone, so that nothing is built on a write that a
 // power cut could still take back.
 fn Writer.open(path: Path, take known: Ring? = none) -> Writer {
+  // The pins that it goes by are the header's, even if it was given a ring that was remembered.
+  claim if succeeds {
+    last read_header returned found
+      and result.state.pins == found.header.pins
+      and (found.is_mirrored or Writer.write_header returned _)
+  }
+
+  claim before Writer.write_header(writer, saved) {
+    last read_header returned found and saved == found.header.pins and writer.current == found
+  }
+
   file = io.open_to_write(path, create: false)
   file.lock()
   current = read_header(file)
@@ -163,6 +205,23 @@ fn is_unchanged(file: io.File, current: Current, state: Ring) -> Bool {
 // Writes both copies, so that damage to one loses no pin. A copy whose sync failed still reads
 // back, so a last write, which gives them the same generation, shows that both are on the disk.
 fn Writer.write_header(edit self, pins: Pins) {
+  claim before Writer.write_copy(_, _, written) {
+    written.pins == pins and written.capacity == old @current.header.capacity
+  }
+
+  // The weaker copy goes first, and the two only share a generation once both have been written.
+  claim before Writer.write_copy(_, side, written) {
+    match Writer.write_copy.calls.size {
+      0 => side == old @current.weaker and written.generation == old @current.header.generation +% 1
+      1 => side != old @current.weaker and written.generation == old @current.header.generation +% 2
+      else => side == :first and Writer.write_copy(_, Side.second, written) returned _
+    }
+  }
+
+  claim if succeeds {
+    Writer.write_copy.calls.size == 3 and Writer.write_copy never failed
+  }
+
   Current { header, weaker, .. } = copy @current
   earlier = Header { ..header, pins, generation: header.generation +% 1 }
   later = Header { ..earlier, generation: header.generation +% 2 }
@@ -204,6 +263,11 @@ fn Writer.write_event(edit self, payload: Payload) -> Number {
 fn Writer.write_end(self) { @write_slot(@state.position.spare, :end(@state.position)) }
 
 fn Writer.write_copy(self, side: Side, header: Header) {
+  claim if succeeds { io.File.write_at returned _ }
+  claim before io.File.write_at(_, at, bytes) {
+    at == (if side == :first { 0 } else { header_size }) and headers.decode(bytes) == header
+  }
+
   @write(header_offset(side), headers.encode(header))
 }
 
@@ -218,6 +282,18 @@ fn Writer.write(self, offset: Int, bytes: [u8]) {
 }
 
 fn read_header(file: io.File) -> Current {
+  // It's the header that's in force in the file, and the file has the size that it gives.
+  claim never uses files except [files.read]
+  claim every contents: List<u8> {
+    if succeeds and io.holds(file.name, contents) {
+      contents.size == file_size(result.header.capacity)
+        and headers.current(
+          headers.decode(contents[..header_size]),
+          headers.decode(contents[header_size..2 * header_size]),
+        ) == result
+    }
+  }
+
   current =
     headers.current(read_copy(file, :first), read_copy(file, :second)) else fail Unusable.no_header
   (actual, expected) = (file.size(), file_size(current.header.capacity))
