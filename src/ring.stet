@@ -163,7 +163,7 @@ pub spec fn lacks_pinned(slots: [Slot], pins: Pins) -> Bool {
   any number: Number { is_pinned(:event(number), pins) and not holds(slots, number) }
 }
 
-spec fn is_pinned(slot: Slot, pins: Pins) -> Bool {
+pub spec fn is_pinned(slot: Slot, pins: Pins) -> Bool {
   slot is :event(number) and any pin in pins.all { pin.stretch.first <= number <= pin.stretch.last }
 }
 

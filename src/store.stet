@@ -86,13 +86,35 @@ pub fn Appender.append(edit self, path: Path, payloads: [Payload]) -> List<Numbe
     Writer.write_event.calls.size == payloads.size and result.size == payloads.size
   }
 
+  // Each payload is logged in turn, and is answered with its own number.
+  claim before Writer.write_event(_, payload) {
+    payloads.get(Writer.write_event.calls.size) == payload
+  }
+
+  claim if succeeds {
+    every i, call in Writer.write_event.calls { call.result == result[i] }
+  }
+
+  // The end marker comes last, and confirms the last of them.
+  claim if succeeds and result.last() is some(newest) {
+    last Writer.write_slot(_, target, record) returned _
+      and record is :end(position)
+      and position.newest == newest
+      and position.spare == target
+  }
+
   // A header that it repairs has the pins that it found.
   claim before Writer.write_header(_, saved) {
     last read_header returned found and saved == found.header.pins
   }
 
   var writer = Writer.open(path, @known.take()), numbers = List<Number>()
-  for payload in payloads { numbers.push(writer.write_event(payload)) }
+  for payload in payloads {
+    invariant if numbers.last() is some(newest) { newest == writer.state.position.newest }
+
+    numbers.push(writer.write_event(payload))
+  }
+
   writer.write_end()
   @known = take writer.state
   numbers
@@ -163,9 +185,16 @@ pub fn release(path: Path, name: PinName) {
 // One turn at changing the file. It holds the lock until it's dropped.
 type Writer { file: io.File, current: Current, state: Ring }
 
+// Whether the ring goes by the header's pins, and those are on the disk in both copies.
+spec fn Writer.is_settled(self) -> Bool {
+  @current.is_mirrored and @current.header.pins == @state.pins
+}
+
 // First finishes whatever the last run left undone, so that nothing is built on a write that a
 // power cut could still take back.
 fn Writer.open(path: Path, take known: Ring? = none) -> Writer {
+  claim if succeeds { result.is_settled() }
+
   // The pins that it goes by are the header's, even if it was given a ring that was remembered.
   claim if succeeds {
     last read_header returned found
@@ -236,15 +265,45 @@ fn Writer.write_header(edit self, pins: Pins) {
 // no later sync saves it. It's neither acknowledged nor pinned, so nothing is lost if this write is
 // cut short.
 fn Writer.rewrite_newest(self) {
+  proved require @is_settled() and not ring.is_pinned(:event(@state.position.newest), @state.pins)
+  claim before Writer.write_slot(_, target, record) {
+    @state.slots.get(target) == :event(@state.position.newest)
+      and last read_slot(_, source) returned found
+      and source == target
+      and found == record
+  }
+
   found = @state.slots.find(:event(@state.position.newest)) else panic("the scan found this event")
   index = SlotIndex(found)
   @write_slot(index, read_slot(@file, index) else fail @file.error(:changed))
 }
 
 fn Writer.write_event(edit self, payload: Payload) -> Number {
-  // No event that the ring holds is written over, pinned or not.
-  claim before Writer.write_slot(_, target, _) {
-    target < old @state.slots.size and (old @state.slots)[target] is :spare | :damaged
+  proved require @is_settled()
+  claim @is_settled()
+
+  // No event that the ring holds is written over, pinned or not. Nor is a damaged slot, while a
+  // pinned event is lost.
+  claim before Writer.write_slot(_, target, record) {
+    target < old @state.slots.size and match (old @state.slots)[target] {
+      :spare => record is :event(_, _)
+      :damaged => record == :blank(old @state.position)
+        and not ring.lacks_pinned(old @state.slots, old @state.pins)
+      else => false
+    }
+  }
+
+  // The last thing that it writes is the event, with the next number and the ring's new position.
+  claim if succeeds {
+    result == old @state.position.newest + 1
+      and result == @state.position.newest
+      and last Writer.write_slot(_, target, record) returned _
+      and target == old @state.position.spare
+      and record == :event(@state.position, payload)
+  }
+
+  claim if succeeds and (old @state.slots).get(@state.position.spare) == :damaged {
+    Writer.write_slot(_, @state.position.spare, :blank(old @state.position)) returned _
   }
 
   previous = @state.position
@@ -260,7 +319,11 @@ fn Writer.write_event(edit self, payload: Payload) -> Number {
 
 // Once this is on the disk, damage to the newest event can't be mistaken for a write that was cut
 // short. So an event is acknowledged only after it.
-fn Writer.write_end(self) { @write_slot(@state.position.spare, :end(@state.position)) }
+fn Writer.write_end(self) {
+  proved require @is_settled()
+
+  @write_slot(@state.position.spare, :end(@state.position))
+}
 
 fn Writer.write_copy(self, side: Side, header: Header) {
   claim if succeeds { io.File.write_at returned _ }
@@ -272,6 +335,15 @@ fn Writer.write_copy(self, side: Side, header: Header) {
 }
 
 fn Writer.write_slot(self, index: SlotIndex, record: Record) {
+  // Whoever calls this, no pinned event is written over.
+  proved require @is_settled()
+  proved require index < @state.slots.size and not ring.is_pinned(@state.slots[index], @state.pins)
+
+  claim if succeeds { io.File.write_at returned _ }
+  claim before io.File.write_at(_, at, bytes) {
+    at == 2 * header_size + index * slot_size and slots.decode(bytes, index) == record
+  }
+
   @write(slot_offset(index), slots.encode(record, index))
 }
 
