@@ -11,6 +11,20 @@ import ./ring { Ring }
 import ./slots { max_number }
 import ./store
 
+// Once a ring has been created, it's only changed by writing a header or a slot. The store's claims
+// say what those hold.
+claim never uses files except [
+  files.read,
+  store.create,
+  store.Writer.write,
+  io.open_to_write,
+  io.File.lock,
+  io.sync_parent,
+]
+
+claim never uses store.Writer.write except [store.Writer.write_copy, store.Writer.write_slot]
+claim never uses store.Writer.write_copy except [store.Writer.write_header]
+
 // Logs an interlocking's signal and points changes in a circular file of fixed size.
 type Command =
   | create(file: cli.File, CreateOptions)  // make an empty ring file

@@ -69,6 +69,10 @@ pub fn read(path: Path, is_wanted: fn(Number) -> Bool) -> (Ring, List<Entry>) {
   (state, entries)
 }
 
+spec fn has_synced_every_write() -> Bool {
+  io.File.write_at never failed and after io.File.write_at returned _ { io.File.sync returned _ }
+}
+
 // Appends events, and holds the lock only while it does. It remembers the ring from one call to the
 // next, and reads the whole file again only if someone else has changed it.
 pub type Appender { known: Ring? = none }
@@ -78,9 +82,7 @@ pub fn Appender.new() -> Appender { Appender {} }
 // Returns the events' numbers, once they're all on the disk. If it fails, the first few may be
 // there.
 pub fn Appender.append(edit self, path: Path, payloads: [Payload]) -> List<Number> {
-  claim if succeeds {
-    io.File.write_at never failed and after io.File.write_at returned _ { io.File.sync returned _ }
-  }
+  claim if succeeds { has_synced_every_write() }
 
   claim if succeeds {
     Writer.write_event.calls.size == payloads.size and result.size == payloads.size
@@ -110,6 +112,7 @@ pub fn Appender.append(edit self, path: Path, payloads: [Payload]) -> List<Numbe
 
   var writer = Writer.open(path, @known.take()), numbers = List<Number>()
   for payload in payloads {
+    invariant has_synced_every_write()
     invariant if numbers.last() is some(newest) { newest == writer.state.position.newest }
 
     numbers.push(writer.write_event(payload))
@@ -130,9 +133,7 @@ pub fn append(path: Path, payload: Payload) -> Number {
 pub data NotHeld { missing: Stretch }
 
 pub fn pin(path: Path, new_pin: Pin) {
-  claim if succeeds {
-    io.File.write_at never failed and after io.File.write_at returned _ { io.File.sync returned _ }
-  }
+  claim if succeeds { has_synced_every_write() }
 
   // It saves the new pin, and no header that it writes drops or changes another.
   claim if succeeds {
@@ -161,9 +162,7 @@ pub fn pin(path: Path, new_pin: Pin) {
 }
 
 pub fn release(path: Path, name: PinName) {
-  claim if succeeds {
-    io.File.write_at never failed and after io.File.write_at returned _ { io.File.sync returned _ }
-  }
+  claim if succeeds { has_synced_every_write() }
 
   // It saves a header without that pin, and no header that it writes drops or changes another.
   claim if succeeds {
@@ -184,6 +183,7 @@ pub fn release(path: Path, name: PinName) {
 
 // One turn at changing the file. It holds the lock until it's dropped.
 type Writer { file: io.File, current: Current, state: Ring }
+  claim @state.slots.size == @current.header.capacity + 1
 
 // Whether the ring goes by the header's pins, and those are on the disk in both copies.
 spec fn Writer.is_settled(self) -> Bool {
@@ -193,7 +193,17 @@ spec fn Writer.is_settled(self) -> Bool {
 // First finishes whatever the last run left undone, so that nothing is built on a write that a
 // power cut could still take back.
 fn Writer.open(path: Path, take known: Ring? = none) -> Writer {
-  claim if succeeds { result.is_settled() }
+  claim if succeeds { result.is_settled() and has_synced_every_write() }
+
+  // It has the file to itself before it reads anything.
+  claim before read_header(_) {
+    last io.File.lock(_, _, is_shared) returned _ and not is_shared
+  }
+
+  // The size that its writes are kept within is the file's own.
+  claim if succeeds {
+    last io.File.size returned size and size == file_size(result.current.header.capacity)
+  }
 
   // The pins that it goes by are the header's, even if it was given a ring that was remembered.
   claim if succeeds {
@@ -251,6 +261,8 @@ fn Writer.write_header(edit self, pins: Pins) {
     Writer.write_copy.calls.size == 3 and Writer.write_copy never failed
   }
 
+  claim @current.header.capacity == old @current.header.capacity
+
   Current { header, weaker, .. } = copy @current
   earlier = Header { ..header, pins, generation: header.generation +% 1 }
   later = Header { ..earlier, generation: header.generation +% 2 }
@@ -281,6 +293,7 @@ fn Writer.rewrite_newest(self) {
 fn Writer.write_event(edit self, payload: Payload) -> Number {
   proved require @is_settled()
   claim @is_settled()
+  claim if succeeds { has_synced_every_write() }
 
   // No event that the ring holds is written over, pinned or not. Nor is a damaged slot, while a
   // pinned event is lost.
@@ -349,6 +362,13 @@ fn Writer.write_slot(self, index: SlotIndex, record: Record) {
 
 // Each write is synced before the next begins, so at most one can be cut short.
 fn Writer.write(self, offset: Int, bytes: [u8]) {
+  // No write reaches outside the file, and so none changes its size.
+  proved require 0 <= offset and offset + bytes.size <= file_size(@current.header.capacity)
+
+  claim never uses files except [io.File.write_at, io.File.sync]
+  claim before io.File.write_at(_, at, written) { at == offset and written == bytes }
+  claim if succeeds { io.File.write_at returned _ and has_synced_every_write() }
+
   @file.write_at(offset, bytes)
   @file.sync()
 }
@@ -384,13 +404,21 @@ fn read_slot(file: io.File, index: SlotIndex) -> Record? {
 // Reads every slot, and works out from them where the log stands. `visit` is passed each whole
 // event.
 fn scan(file: io.File, header: Header, visit: fn(SlotIndex, Number, Payload)) -> (Ring, Ending) {
+  claim if succeeds {
+    result.0.slots.size == header.capacity + 1 and result.0.pins == header.pins
+  }
+
   slot_count = header.capacity + 1
   var survey = Survey(), buffer = List.filled(min(slots_per_read, slot_count) * slot_size, u8(0))
   for first in 0..slot_count by slots_per_read {
+    invariant survey.slots.size == first
+
     count = min(slots_per_read, slot_count - first)
     edit piece = buffer[..count * slot_size]
     if file.read_at(slot_offset(first), edit piece) < piece.size { fail file.error(:changed) }
     for i in 0..count {
+      invariant survey.slots.size == first + i
+
       index = SlotIndex(first + i)
       record = slots.decode(piece[i * slot_size..(i + 1) * slot_size], index)
       if record is some(:event(position, payload)) { visit(index, position.newest, payload) }
