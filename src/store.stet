@@ -3,7 +3,7 @@
 import io
 import ./headers { Capacity, Current, Header, Side, header_size }
 import ./pins { Pin, PinName, Pins, Stretch }
-import ./ring { Ending, Ring, Survey }
+import ./ring { Ending, Ring, Slot, Survey }
 import ./slots { Number, Payload, Record, SlotIndex, slot_size }
 
 const slots_per_read = 512
@@ -52,21 +52,69 @@ pub data Entry { number: Number, payload: Payload }
 // Returns the ring's state, and the wanted events in order. It changes nothing, even after a crash.
 // They're gathered in memory, so that whoever is slow to take them doesn't hold up the writers.
 pub fn read(path: Path, is_wanted: fn(Number) -> Bool) -> (Ring, List<Entry>) {
+  claim never uses files except [files.read, io.File.lock, is_wanted]
+  claim before read_header(_) { io.File.lock returned _ }
+  claim if succeeds {
+    last read_header returned found and result.0.pins == found.header.pins
+  }
+
+  // It gives just the wanted events that the ring holds, in order.
+  claim if succeeds {
+    every number: Number {
+      (any entry in result.1 { entry.number == number })
+        == (is_wanted(number) and ring.holds(result.0.slots, number))
+    }
+  }
+
+  claim if succeeds {
+    every i in 1..result.1.size { result.1[i - 1].number <= result.1[i].number }
+  }
+
+  // The ring is the file's, and each event has the payload of a slot whose checksum is right.
+  claim every contents: List<u8> {
+    if succeeds and io.holds(path.display(), contents) {
+      contents.size == 2 * header_size + result.0.slots.size * slot_size
+        and is_ring_of(contents, result.0)
+        and every entry in result.1 {
+          any index in 0..result.0.slots.size { is_stored(contents, index, entry) }
+        }
+    }
+  }
+
   file = io.open(path)
   file.lock(shared: true)
-  var found = List<(SlotIndex, Entry)>()
-  (state, _) = scan(file, read_header(file).header, (index, number, payload) => {
-    if is_wanted(number) { found.push((index, Entry { number, payload })) }
-  })
+  (state, _, found) = scan(file, read_header(file).header, is_wanted)
+  entries = held_in_order(found, state.slots)
+  (state, entries)
+}
 
-  // The spare slot may still have an event that has been given up.
+// The spare slot may still have an event that has been given up.
+fn held_in_order(take found: List<(SlotIndex, Entry)>, held: [Slot]) -> List<Entry> {
+  claim every entry in result {
+    any (index, other) in old found { other == entry and held.get(index) == :event(entry.number) }
+  }
+
+  claim every (index, entry) in old found {
+    if held.get(index) == :event(entry.number) { result.has(entry) }
+  }
+
+  claim every i in 1..result.size { result[i - 1].number <= result[i].number }
+
   var entries = List<Entry>()
-  for (index, entry) in take found {
-    if state.slots[index] == :event(entry.number) { entries.push(entry) }
+  for i, (index, entry) in take found {
+    invariant every kept in entries {
+      any (at, other) in (old found)[..i] { other == kept and held.get(at) == :event(kept.number) }
+    }
+
+    invariant every (at, other) in (old found)[..i] {
+      if held.get(at) == :event(other.number) { entries.has(other) }
+    }
+
+    if held[index] == :event(entry.number) { entries.push(entry) }
   }
 
   entries.sort_by_int(entry => entry.number)
-  (state, entries)
+  entries
 }
 
 spec fn has_synced_every_write() -> Bool {
@@ -200,6 +248,11 @@ fn Writer.open(path: Path, take known: Ring? = none) -> Writer {
     last io.File.lock(_, _, is_shared) returned _ and not is_shared
   }
 
+  // The ring is the one that it has just scanned, unless the remembered one seems unchanged.
+  claim if succeeds {
+    is_unchanged returned true or any scan returned scanned { identical(result.state, scanned.0) }
+  }
+
   // The size that its writes are kept within is the file's own.
   claim if succeeds {
     last io.File.size returned size and size == file_size(result.current.header.capacity)
@@ -223,7 +276,7 @@ fn Writer.open(path: Path, take known: Ring? = none) -> Writer {
     return Writer { file, current, state }
   }
 
-  (state, ending) = scan(file, current.header, (_, _, _) => {})
+  (state, ending, _) = scan(file, current.header, _ => false)
   var writer = Writer { file, current, state }
 
   io.sync_parent(path)  // Whoever created the file may have been killed before its name was safe.
@@ -233,7 +286,7 @@ fn Writer.open(path: Path, take known: Ring? = none) -> Writer {
   writer
 }
 
-// Every change begins by overwriting either a header or the end marker.
+// Every change to the events or the pins begins by overwriting either the end marker or a header.
 fn is_unchanged(file: io.File, current: Current, state: Ring) -> Bool {
   current.is_mirrored
     and current.header.pins == state.pins
@@ -401,30 +454,121 @@ fn read_slot(file: io.File, index: SlotIndex) -> Record? {
   slots.decode(try file.read_exact(slot_offset(index), slot_size), index)
 }
 
-// Reads every slot, and works out from them where the log stands. `visit` is passed each whole
-// event.
-fn scan(file: io.File, header: Header, visit: fn(SlotIndex, Number, Payload)) -> (Ring, Ending) {
+// What a slot decodes to, in a file with these contents.
+spec fn record_in(contents: [u8], index: Int) -> Record? {
+  at = 2 * header_size + index * slot_size
+  slots.decode(try contents.slice(at, at + slot_size), try SlotIndex.of(index))
+}
+
+// The number of the whole event in a slot, or 0 if it has none.
+spec fn number_in(contents: [u8], index: Int) -> Int {
+  if record_in(contents, index) is some(:event(position, _)) { position.newest } else { 0 }
+}
+
+// How far a slot shows that the log had got. A marker only counts in the slot that it names.
+spec fn reached_in(contents: [u8], index: Int) -> Int {
+  match record_in(contents, index) {
+    some(:blank(position) | :event(position, _)) => position.newest
+    some(:end(position)) if position.spare == index => position.newest
+    else => 0
+  }
+}
+
+spec fn is_stored(contents: [u8], index: Int, entry: Entry) -> Bool {
+  record_in(contents, index) is some(:event(position, payload))
+    and position.newest == entry.number
+    and payload == entry.payload
+}
+
+spec fn number_of(slot: Slot) -> Int {
+  if slot is :event(number) { number } else { 0 }
+}
+
+// Whether the ring has just the file's whole events, but for one in the spare slot, and carries on
+// from no earlier than any whole slot shows.
+spec fn is_ring_of(contents: [u8], state: Ring) -> Bool {
+  every index, slot in state.slots {
+    reached_in(contents, index) <= state.position.newest
+      and (index == state.position.spare or number_of(slot) == number_in(contents, index))
+  }
+}
+
+// Reads every slot, and works out from them where the log stands. It also returns each whole event
+// that's wanted, with its slot.
+fn scan(
+  file: io.File,
+  header: Header,
+  is_wanted: fn(Number) -> Bool,
+) -> (Ring, Ending, List<(SlotIndex, Entry)>) {
+  claim never uses files except [files.read, is_wanted]
   claim if succeeds {
     result.0.slots.size == header.capacity + 1 and result.0.pins == header.pins
   }
 
+  claim if succeeds { has_wanted(result.2, result.0.slots, is_wanted) }
+  claim every contents: List<u8> {
+    if succeeds and io.holds(file.name, contents) {
+      is_ring_of(contents, result.0)
+        and every (index, entry) in result.2 { is_stored(contents, index, entry) }
+    }
+  }
+
   slot_count = header.capacity + 1
-  var survey = Survey(), buffer = List.filled(min(slots_per_read, slot_count) * slot_size, u8(0))
+  var survey = Survey(), found = List<(SlotIndex, Entry)>()
+  var buffer = List.filled(min(slots_per_read, slot_count) * slot_size, u8(0))
   for first in 0..slot_count by slots_per_read {
     invariant survey.slots.size == first
+    invariant has_wanted(found, survey.slots, is_wanted)
+    invariant every contents: List<u8> {
+      if io.holds(file.name, contents) { agrees(contents, survey, found) }
+    }
 
     count = min(slots_per_read, slot_count - first)
     edit piece = buffer[..count * slot_size]
     if file.read_at(slot_offset(first), edit piece) < piece.size { fail file.error(:changed) }
     for i in 0..count {
       invariant survey.slots.size == first + i
+      invariant has_wanted(found, survey.slots, is_wanted)
+      invariant every contents: List<u8> {
+        if io.holds(file.name, contents) { agrees(contents, survey, found) }
+      }
 
       index = SlotIndex(first + i)
       record = slots.decode(piece[i * slot_size..(i + 1) * slot_size], index)
-      if record is some(:event(position, payload)) { visit(index, position.newest, payload) }
+      prove every contents: List<u8> {
+        if io.holds(file.name, contents) { record_in(contents, index) == record }
+      }
+
+      if record is some(:event(position, payload)) and is_wanted(position.newest) {
+        found.push((index, Entry { number: position.newest, payload }))
+      }
+
       survey.add(record)
     }
   }
 
-  ring.recover(survey, header.pins) catch _ { fail Unusable.inconsistent }
+  (state, ending) = ring.recover(survey, header.pins) catch _ { fail Unusable.inconsistent }
+  (state, ending, found)
+}
+
+// Whether `found` has each wanted event of these slots, and none that isn't wanted.
+spec fn has_wanted(
+  found: [(SlotIndex, Entry)],
+  seen: [Slot],
+  is_wanted: fn(Number) -> Bool,
+) -> Bool {
+  (every (index, entry) in found { index < seen.size and is_wanted(entry.number) })
+    and (every index, slot in seen {
+      if slot is :event(number) and is_wanted(number) {
+        any (at, entry) in found { at == index and entry.number == number }
+      }
+    })
+}
+
+// Whether what the scan has gathered so far is what the file has.
+spec fn agrees(contents: [u8], survey: Survey, found: [(SlotIndex, Entry)]) -> Bool {
+  (every index, slot in survey.slots {
+    number_of(slot) == number_in(contents, index)
+      and reached_in(contents, index) <= survey.latest.newest
+  }) and (every (index, entry) in found { is_stored(contents, index, entry) })
 }
