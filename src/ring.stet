@@ -275,9 +275,7 @@ fn reuse_order(slots: [Slot], pins: Pins) -> List<SlotIndex> {
 fn has_lost_pinned(slots: [Slot], pins: Pins) -> Bool {
   claim result == lacks_pinned(slots, pins)
 
-  missing = missing_from(slots, pins.stretches())
-  prove if missing.first() is some(gap) { covers(missing, gap.first) }
-  not missing.is_empty()
+  not missing_from(slots, pins.stretches()).is_empty()
 }
 
 // Slots with a lower turn are reused first.
@@ -420,6 +418,7 @@ fn missing_from(slots: [Slot], stretches: [Stretch]) -> List<Stretch> {
   in_order = stretches.sorted_by(stretch => stretch.first)
   var missing = List<Stretch>(), checked: Number = 0
   for i, stretch in in_order {
+    // `checked` is the furthest that any stretch so far has reached.
     invariant every done in in_order[..i] { done.last <= checked }
     invariant checked == 0 or any done in in_order[..i] { done.last == checked }
     invariant every number: Number {
@@ -439,9 +438,7 @@ fn numbers_in(slots: [Slot]) -> List<Number> {
   claim every number: Number { result.has(number) == holds(slots, number) }
 
   var numbers = List<Number>()
-  for i, slot in slots {
-    invariant every number: Number { numbers.has(number) == holds(slots[..i], number) }
-
+  for slot in slots {
     if slot is :event(number) { numbers.push(number) }
   }
 

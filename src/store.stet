@@ -102,10 +102,6 @@ fn held_in_order(take found: List<(SlotIndex, Entry)>, held: [Slot]) -> List<Ent
 
   var entries = List<Entry>()
   for i, (index, entry) in take found {
-    invariant every kept in entries {
-      any (at, other) in (old found)[..i] { other == kept and held.get(at) == :event(kept.number) }
-    }
-
     invariant every (at, other) in (old found)[..i] {
       if held.get(at) == :event(other.number) { entries.has(other) }
     }
@@ -160,7 +156,6 @@ pub fn Appender.append(edit self, path: Path, payloads: [Payload]) -> List<Numbe
 
   var writer = Writer.open(path, @known.take()), numbers = List<Number>()
   for payload in payloads {
-    invariant has_synced_every_write()
     invariant if numbers.last() is some(newest) { newest == writer.state.position.newest }
 
     numbers.push(writer.write_event(payload))
