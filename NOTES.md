@@ -29,7 +29,9 @@
 ## Other rules
 - Events are numbered from 1, and ordered by number. A time is only a label, and is shown in UTC.
 - An event that was interrupted may be in the log though it wasn't acknowledged. Sending it again
-  logs it twice.
+  logs it twice. A second crash can take it away again, and free its number, until the next command
+  that writes has finished.
+- A running `feed` doesn't notice new damage to an event until another command has changed the file.
 - A pin or a release that was interrupted may show in `status`, and still be undone by a second
   crash, until the next command that writes. Repeat it. Repeating a pin succeeds, and repeating a release that took effect is refused.
 - Pins may overlap. A name can't be reused for another stretch until it's released.

@@ -49,6 +49,25 @@ test "two power cuts in a row, as the ring wraps around, lose nothing that was a
   expect append_next() == newest + 1 and held() == [newest, newest + 1]
 }
 
+test "power cuts that leave garbage can only take an event that wasn't acknowledged" {
+  create_with(capacity: 2, events: each(2, 3))
+  var acknowledged = held()
+  for _ in 0..2 {
+    before = held()
+    after = [before[1], Number(before[1] + 1)]
+    Disk.power_loss_after = each(0..9)
+    {
+      _ = append_next()
+      acknowledged = after
+    } catch io.Error(_) {}
+
+    Disk.restart(each(2, garbles))
+
+    // An event that the first cut interrupted is written again, and the second can spoil that.
+    expect held() == after or held() == acknowledged or (held() == before and acknowledged != after)
+  }
+}
+
 test "an event whose sync failed is saved again before the log builds on it" {
   // Event 8 ends a block of the disk, so no later write happens to save it.
   create_with(capacity: 9, events: 7)
@@ -154,7 +173,7 @@ test "a power cut during several events keeps the first few, with no gap" {
   var appender = Appender(), is_acknowledged = true
   Disk.power_loss_after = each(0..12)
   append_with(edit appender, [4, 5, 6, 7]) catch io.Error(_) { is_acknowledged = false }
-  Disk.restart(each(0..5))
+  Disk.restart(each(0, 1, 2, 3, 4, garbles))
 
   [oldest, middle, newest] = held() else panic("expected three events")
   expect oldest + 1 == middle and middle + 1 == newest
