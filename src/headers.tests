@@ -56,6 +56,13 @@ test "an impossible field is noticed, even under a right checksum" {
   expect decode(bytes) is none
 }
 
+test "two pins of one name are noticed, even under a right checksum" {
+  var bytes = encode(header(5, ["a", "b"]))
+  bytes[pins_offset + pin_size + name_offset] = 'a'
+  bytes.store_le32(8, crc.crc32c(0, bytes[12..]))
+  expect decode(bytes) is none
+}
+
 test "the later copy is in force, even where the generation wraps around" {
   generation = each(u32(0), 0x7fff_ffff, 0xffff_ffff)
   earlier = header(generation, [])

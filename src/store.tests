@@ -238,3 +238,14 @@ test "a header from when the copies never shared a generation is read, and then 
   expect append_next() == 3 and held() == [1, 3]
   expect read_header(file).is_mirrored and pin_names() == ["a"]
 }
+
+test "a file whose newest event gives up a pinned one is refused, and left as it is" {
+  create_with(capacity: 2, events: 2)
+  pin("ring", Pin { name: "a", stretch: Stretch { first: 1, last: 1 } })
+  forged: Record = :event(slots.Position { newest: 3, overwritten: 1, spare: 0 }, payload_for(3))
+  io.open_to_write("ring").write_at(slot_offset(2), slots.encode(forged, 2))
+
+  before = io.read("ring")
+  expect append("ring", payload_for(4)) fails Unusable.inconsistent
+  expect io.read("ring") == before
+}
