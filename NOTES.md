@@ -33,14 +33,16 @@
   that writes has finished.
 - A running `feed` doesn't notice new damage to an event until another command has changed the file.
 - A pin or a release that was interrupted may show in `status`, and still be undone by a second
-  crash, until the next command that writes. Repeat it. Repeating a pin succeeds, and repeating a release that took effect is refused.
+  crash, until the next command that writes. Repeat it. Repeating a pin succeeds, and repeating a
+  release that took effect is refused.
 - Pins may overlap. A name can't be reused for another stretch until it's released.
 - `create` never replaces a file that has anything in it. If it's interrupted, it may leave an empty
   one, which the next `create` takes over.
 - `feed` skips blank lines. It stops at a refusal or a bad line, having logged the lines before it.
   A last line with no line break is bad, and so is one of over 4,096 bytes.
-- `read` and `status` never change the file, and report damage anywhere in it. The other commands
-  carry on past damaged slots without a word.
+- `read` and `status` never change the file, and report damage to any slot but the spare. Damage
+  there, or to one copy of the header, looks like an interrupted write, and the next write mends it.
+  The other commands carry on past damaged slots without a word.
 - A damaged slot is reused after the blank ones and before any event, but none is while a pinned
   event is lost. The exception is the slot where the end marker seems to belong, which is always
   written. If the marker was lost along with the newest events, that slot held one of them.

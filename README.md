@@ -33,25 +33,55 @@ oldest event that isn't pinned. So a torn write harms nothing, even as the ring 
 marker then goes in the new spare, which lets damage to the newest event be told from a torn write.
 Opening the file reads every slot, and carries on from the highest number that's whole.
 
+A pin or a release writes each copy of the header, and then the first again to show that both are on
+the disk. Until that's so, no event is written.
+
 It relies on the disk to honor a sync, and not to spoil one 512-byte sector as it writes another.
 
 Each event costs a sync, and each command but `feed` a pass over the file. With a million events
 (512 MB) in the system's cache, a command took 0.1 to 0.25 s, and reading them all took 140 MB.
 
 ## What's proved
-These hold for every state of the ring, as it's worked out from the slots that read back whole:
-- An append never gives up a pinned event, and a new event is never written over one that's held.
-- An event is given up only when no slot is blank and every older one is pinned.
-- An append is refused as full only when no slot is blank and every event is pinned.
-- Recovery keeps every whole event but the one in the spare slot, which is never a pinned one. The
-  next number is higher than any whole event's.
-- A slot's bytes decode to what was encoded, and no bytes make that decoder panic.
-- Adding a pin drops no other, and a release drops only the one that it names.
-- An append, a pin or a release succeeds only after all that it wrote has been synced.
+Reading, given that nothing else changes the file meanwhile:
+- The store's read gives just the wanted events that the ring holds, in order of number, each with
+  the text of a slot whose checksum is right. It writes nothing.
+- The ring holds every whole event in the file but one in the spare slot, which is never a pinned
+  one. The next number is higher than any whole event's, or the end marker's.
+- The pins are those of the header that's in force: the only whole copy, or the later of two.
+- The events named as lost are just the missing ones that are pinned, or that come after the last
+  one overwritten and no later than the newest known.
+- A slot and a header each decode to what was encoded, and no bytes make the slot's decoder panic.
 
-## What's only tested
-That the file on the disk matches that state is only tested. So are surviving kills, power cuts and
-failed syncs, noticing torn or damaged bytes, the header's format, the file's fixed size, commands
-that run at once, and all that the command reads and prints. The tests put faults at each file
-operation of a simulated disk, compare the store with a plain list, and kill the built program at
-random. Checksums are checked on every read, and miss about one random change in four billion.
+Writing, for every state of the ring that a command has read or a feed has remembered:
+- An append writes each event that it's given, with the next number and the ring's new position, and
+  answers with that number. The last slot that it writes has the end marker.
+- No write lands on a pinned event, and a new event is never written over one that's held.
+- An event is given up only when no slot is blank and every older one is pinned. Damaged slots go
+  before any event, but while a pinned event is lost, none is reused but the spare.
+- An append is refused as full only when no slot is blank, every event is pinned, and any damaged
+  slots are being kept. An append never adds to the lost events.
+- A pin succeeds only if the ring holds its whole stretch, and then it's in both copies of the
+  header. After a release, neither copy has it. No header that's written, even as a repair, drops or
+  changes any other pin, and the only whole copy is never overwritten first.
+- Every write stays inside the file, and only `create` can resize, replace or remove one.
+- An append, a pin or a release locks the file before reading it, and succeeds only after all that
+  it wrote has been synced.
+
+## Where the proofs stop
+Each proof is about one command's reads and writes. None says what a disk holds after a crash, so
+these are only tested:
+- Surviving kills, power cuts and failed syncs, and that an acknowledged number isn't used again.
+- That the ring which a feed remembers still matches the file's slots.
+- That the store accepts a valid file, event, pin or release, and that `create` makes a valid file.
+- That no event is listed twice, and that commands which run at once take turns.
+- All that the command reads and prints, and its exit codes.
+
+The tests put faults at each file operation of a simulated disk, compare the store with a plain
+list, mix damage with those faults, and kill the built program at random. Checksums are checked on
+every read, and miss about one random change in four billion.
+
+## What damage can hide
+If the newest event and the end marker are both unreadable, the file may not show how far the log
+had got. `read` then names too few lost events, and **an acknowledged number can be given out
+again**. That's likeliest when nearly every event is pinned. And an old event that has been released
+isn't named if it's lost, though the damage is reported. NOTES.md has both limits in full.
