@@ -1,4 +1,5 @@
 // These tests run the real main on a simulated machine.
+import tasks
 import server/scenarios {
   CommandResult, becomes_true, start_command, check_all_or_nothing, check_concurrent, read_file,
   read_file_bytes, run_command, write_file,
@@ -435,5 +436,31 @@ test "whatever fails, each event that a feed acknowledged is there" with scenari
 
     outcomes = [[1, 2, 3, 4], [2, 3, 4, 5], [2, 4, 5, 6], [2, 5, 6, 7]].map(held => lines_for(held))
     expect outcomes[count..].has(output_of("read ring"))
+  })
+}
+
+test "a feed keeps to the pins of a ring that's put in the place of its own" with scenarios {
+  with_tool(() => {
+    // Both rings end up at event 5, which is pinned. An earlier pin has put it in different slots.
+    create_ring(3, events: 3)
+    _ = output_of("pin ring earlier 1 1")
+    append_events(4, 5)
+    _ = output_of("pin ring inquiry 5 5")
+    _ = output_of("release ring earlier")
+    standby = ring_bytes()
+
+    write_file("ring", "")
+    create_ring(3, events: 4)
+    _ = output_of("pin ring earlier 2 2")
+    append_events(5, 5)
+    _ = output_of("pin ring inquiry 5 5")
+    _ = output_of("release ring earlier")
+
+    process = start_command("feed ring")
+    _ = tasks.sleep(1s)
+    write_file("ring", standby)
+    process.type_text(input_for(6, 6))
+    expect becomes_true(1s, () => process.stdout() == "6\n")
+    expect run_command("read ring") == CommandResult { stdout: lines_for([4, 5, 6]) }
   })
 }
