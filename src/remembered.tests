@@ -1,0 +1,85 @@
+// A feed remembers the ring between its turns, only to save time. So whatever has happened to the
+// file meanwhile, its turn has to do just what a fresh command would.
+import io
+import random
+import system { FakeDisk }
+import tasks
+import ./pins { Pin, PinName, Stretch }
+import ./slots { Number, Payload, SlotIndex, slot_size }
+import ./store { Appender }
+import ./ring
+
+with Fs, Disk, FileInfo, FileControl = FakeDisk.new()
+
+type Change = nothing | append | pin | release | damage | rearrange | restore
+
+fn slot_at(index: Int) -> Int { 16384 + index * slot_size }
+
+// Either writes over the file, or puts a new one in its place.
+fn put_in_place(edit rng: random.Rng, bytes: [u8]) {
+  if rng.below(2) == 0 {
+    io.open_to_write("ring").write_at(0, bytes)
+  } else {
+    io.save("ring", bytes)
+  }
+}
+
+// The same records in other slots make a ring that only a look at those slots can tell apart.
+fn with_slots_swapped(bytes: [u8], a: SlotIndex, b: SlotIndex) -> List<u8> {
+  var swapped = copy bytes
+  for (from, to) in [(a, b), (b, a)] {
+    record = slots.decode(bytes[slot_at(from)..slot_at(from + 1)], from) else return bytes
+    swapped[slot_at(to)..slot_at(to + 1)].copy_from(slots.encode(record, to))
+  }
+
+  swapped
+}
+
+fn change_the_file(edit rng: random.Rng, earlier: [List<u8>]) {
+  (state, events) = store.read("ring", _ => true)
+  var bytes = io.read("ring")
+  (a, b) = (rng.below(state.slots.size), rng.below(state.slots.size))
+  name = PinName("pin{rng.below(2)}")
+  match Change.all[rng.below(Change.all.size)] {
+    :nothing => {}
+    :append => _ = store.append("ring", "someone else".bytes)
+    :pin => if rng.choice(events) is some(event) {
+      store.pin("ring", Pin { name, stretch: Stretch { first: event.number, last: event.number } })
+    }
+    :release => store.release("ring", name)
+    :damage => {
+      bytes[slot_at(a) + 40] ^= 1
+      put_in_place(edit rng, bytes)
+    }
+    :rearrange => if state.slots[a] is :event(_) and state.slots[b] is :event(_) {
+      if state.slots.all(slot => slot is not :damaged) {
+        put_in_place(edit rng, with_slots_swapped(bytes, SlotIndex(a), SlotIndex(b)))
+      }
+    }
+    :restore => put_in_place(edit rng, earlier[rng.below(earlier.size)])
+  }
+}
+
+// Returns the numbers that were given out, and what the file then holds.
+fn turn(edit appender: Appender, path: Path, payloads: [Payload]) -> (List<Number>?, List<u8>) {
+  numbers = some(appender.append(path, payloads)) catch ring.Refusal(_) { none }
+  (numbers, io.read(path))
+}
+
+test "whatever happens to the file between its turns, a feed acts as a fresh command would" (
+  seed: u16,
+) {
+  var rng = random.new(seed), feed = Appender()
+  store.create("ring", 1 + rng.below(6))
+  var earlier: List<List<u8>> = [io.read("ring")]
+  for step in 0..40 {
+    _ = tasks.sleep(1s)
+    change_the_file(edit rng, earlier) catch e { expect e is ring.Refusal(_) | pins.PinRefusal(_) }
+
+    payloads = List.filled_by(1 + rng.below(3), i => Payload("step {step}.{i}".into_bytes()))
+    io.copy_file("ring", "twin")
+    var fresh = Appender()
+    expect turn(edit feed, "ring", payloads) == turn(edit fresh, "twin", payloads)
+    earlier.push(io.read("ring"))
+  }
+}
