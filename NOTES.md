@@ -31,7 +31,8 @@
 - An event that was interrupted may be in the log though it wasn't acknowledged. Sending it again
   logs it twice. A second crash can take it away again, and free its number, until the next command
   that writes has finished.
-- A running `feed` doesn't notice new damage to an event until another command has changed the file.
+- A running `feed` reads the file again once it has been replaced or changed. Until then it doesn't
+  notice decay on the disk, or another program's edit that leaves the file's time as it was.
 - A pin or a release that was interrupted may show in `status`, and still be undone by a second
   crash, until the next command that writes. Repeat it. Repeating a pin succeeds, and repeating a
   release that took effect is refused.

@@ -1,5 +1,6 @@
 // A feed remembers the ring between its turns, only to save time. So whatever has happened to the
 // file meanwhile, its turn has to do just what a fresh command would.
+import file_details
 import io
 import random
 import system { FakeDisk }
@@ -82,4 +83,23 @@ test "whatever happens to the file between its turns, a feed acts as a fresh com
     expect turn(edit feed, "ring", payloads) == turn(edit fresh, "twin", payloads)
     earlier.push(io.read("ring"))
   }
+}
+
+test "a feed notices another command that's too quick to change the file's time" {
+  store.create("ring", 3)
+  var feed = Appender()
+  _ = feed.append("ring", [Payload("first".bytes)])
+  time = io.open("ring").stat().modified
+
+  is_pin = each(true, false)
+  if is_pin {
+    store.pin("ring", Pin { name: "a", stretch: Stretch { first: 1, last: 1 } })
+  } else {
+    _ = store.append("ring", "someone else".bytes)
+  }
+
+  file_details.set_times("ring", time, time)
+  _ = feed.append("ring", List.filled(3, Payload("more".bytes)))
+  held = store.read("ring", _ => true).1.map(event => event.number)
+  expect held == if is_pin { [1, 3, 4] } else { [3, 4, 5] }
 }

@@ -119,7 +119,10 @@ spec fn has_synced_every_write() -> Bool {
 
 // Appends events, and holds the lock only while it does. It remembers the ring from one call to the
 // next, and reads the whole file again only if someone else has changed it.
-pub type Appender { known: Ring? = none }
+pub type Appender { known: Remembered? = none }
+
+// The ring as a turn left it, and the identity and time that its file had then.
+data Remembered { state: Ring, stat: io.Stat }
 
 pub fn Appender.new() -> Appender { Appender {} }
 
@@ -162,7 +165,8 @@ pub fn Appender.append(edit self, path: Path, payloads: [Payload]) -> List<Numbe
   }
 
   writer.write_end()
-  @known = take writer.state
+  stat = writer.file.stat()
+  @known = Remembered { state: take writer.state, stat }
   numbers
 }
 
@@ -235,7 +239,7 @@ spec fn Writer.is_settled(self) -> Bool {
 
 // First finishes whatever the last run left undone, so that nothing is built on a write that a
 // power cut could still take back.
-fn Writer.open(path: Path, take known: Ring? = none) -> Writer {
+fn Writer.open(path: Path, take known: Remembered? = none) -> Writer {
   claim if succeeds { result.is_settled() and has_synced_every_write() }
 
   // It has the file to itself before it reads anything.
@@ -267,8 +271,8 @@ fn Writer.open(path: Path, take known: Ring? = none) -> Writer {
   file = io.open_to_write(path, create: false)
   file.lock()
   current = read_header(file)
-  if take known is some(state) and is_unchanged(file, current, state) {
-    return Writer { file, current, state }
+  if take known is some(remembered) and is_unchanged(file, current, remembered) {
+    return Writer { file, current, state: take remembered.state }
   }
 
   (state, ending, _) = scan(file, current.header, _ => false)
@@ -281,9 +285,13 @@ fn Writer.open(path: Path, take known: Ring? = none) -> Writer {
   writer
 }
 
-// Every change to the events or the pins begins by overwriting either the end marker or a header.
-fn is_unchanged(file: io.File, current: Current, state: Ring) -> Bool {
-  current.is_mirrored
+// The stat shows that the file has been replaced or edited, unless an edit came within a tick of
+// the disk's clock. Another command can be that quick, but it can't change the events or the pins
+// without overwriting the end marker or a header.
+fn is_unchanged(file: io.File, current: Current, remembered: Remembered) -> Bool {
+  Remembered { state, stat } = remembered
+  file.stat() == stat
+    and current.is_mirrored
     and current.header.pins == state.pins
     and current.header.capacity + 1 == state.slots.size
     and read_slot(file, state.position.spare) == :end(state.position)
