@@ -464,3 +464,13 @@ test "a feed keeps to the pins of a ring that's put in the place of its own" wit
     expect run_command("read ring") == CommandResult { stdout: lines_for([4, 5, 6]) }
   })
 }
+
+test "append and feed both refuse a time that the log can't show" with scenarios {
+  at = each("9999-12-31T23:59:59-01:00", "0000-01-01T00:00:00+01:00")
+  with_tool(() => {
+    create_ring(3, events: 0)
+    expect run_command("feed ring", input: "{at} signal S1 red\n").exit_code == 2
+    expect run_command("append ring signal S1 red --at {at}").exit_code == 2
+    expect output_of("read ring") == ""
+  })
+}
