@@ -3,6 +3,7 @@ import cli
 import io
 import printf
 import system
+import time
 import ./events { Equipment, Event, Word }
 import ./feed
 import ./headers { Capacity }
@@ -43,7 +44,7 @@ data CreateOptions {
 }
 
 data AppendOptions {
-  at: Moment?,  // when it happened, as in 2027-01-06T09:30:00Z, if that wasn't now
+  at: time.Timestamp?,  // when it happened, as in 2027-01-06T09:30:00Z, if that wasn't now
 }
 
 data ReadOptions {
@@ -66,7 +67,7 @@ fn run(command: Command) {
   match command {
     :create(file, options) => store.create(file.path(), options.events)
     :append(file, equipment, name, state, options) => {
-      event = Event { at: options.at else Clock.now(), equipment, name, state }
+      event = Event { at: options.at?.moment() else Clock.now(), equipment, name, state }
       Console.print("{store.append(file.path(), event.payload())}")
     }
     :feed(file) => feed.run(file.path())
