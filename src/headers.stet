@@ -133,6 +133,11 @@ pub fn decode(bytes: [u8]) -> Header? {
     if spells(bytes, header) { result == header }
   }
 
+  // Nothing comes of a copy whose checksum is wrong.
+  claim if result is not none {
+    bytes.size == header_size and bytes.load_le32(8) == crc.crc32c(0, bytes[12..])
+  }
+
   if bytes.size != header_size or not bytes.starts_with(signature) { return none }
   if bytes.load_le32(8) != crc.crc32c(0, bytes[12..]) { return none }
 

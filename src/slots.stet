@@ -68,6 +68,17 @@ pub fn encode(record: Record, index: SlotIndex) -> [u8; slot_size] {
 
 // Returns none if the slot is half-written or damaged.
 pub fn decode(bytes: [u8], index: SlotIndex) -> Record? {
+  // Nothing comes of a slot whose checksum is wrong, and an event's text is the slot's own.
+  claim if result is not none {
+    bytes.size == slot_size and bytes.load_le32(0) == crc.crc32c(index, bytes[4..])
+  }
+
+  claim if result is some(:event(position, payload)) {
+    position.newest == bytes.load_le64(8)
+      and payload.size == bytes.load_le16(6)
+      and payload == bytes[header_size..header_size + payload.size]
+  }
+
   if bytes.size != slot_size { return none }
   if bytes.load_le32(0) != crc.crc32c(index, bytes[4..]) { return none }
 
