@@ -30,6 +30,15 @@ fn file_size(capacity: Capacity) -> Int { slot_offset(capacity + 1) }
 // Makes an empty ring, whole or not at all. Every slot is written, so the disk's space is claimed
 // now.
 pub fn create(path: Path, capacity: Capacity) {
+  // It only saves over a file that it has found to be empty.
+  claim never uses files except [files.read, io.open_to_write, io.File.lock, io.save_with]
+  claim before io.save_with(saved, _, _) {
+    last io.stat(looked_at) returned seen
+      and identical(looked_at, saved)
+      and seen is some(stat)
+      and stat.size == 0
+  }
+
   // A save replaces whatever has the name, so first claim that with an empty file. One that a crash
   // has left is taken over. Look by name, as the last holder of the lock may have saved over it.
   placeholder = io.open_to_write(path, durable: false)
