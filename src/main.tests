@@ -310,6 +310,22 @@ test "among pins, a number is only given out again if its event and the marker a
   })
 }
 
+// The same limit, with no pins. Damaged slots are reused first, so the next event and the marker go
+// into the bad block, and are then the only record of the numbers that were skipped.
+test "a number is given out again if the block with the newest events goes bad twice"
+    with scenarios {
+  with_tool(() => {
+    create_ring(5, events: 9)
+    for _ in 0..2 {
+      var bytes = ring_bytes()
+      bytes[slot_at(1)..slot_at(4)].fill(0)
+      write_file("ring", bytes)
+      expect run_command("read ring") == damaged_read([5, 6, 7], slots: 2, lost: "3-4, 8-9")
+      append_events(10, 10)
+    }
+  })
+}
+
 test "a released event that has outlived its turn is reported as damage, but not by number"
     with scenarios {
   with_tool(() => {
