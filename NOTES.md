@@ -6,7 +6,29 @@
   end marker. Damage can take both, or a power cut can take one after damage has taken the other.
   The file then can't show how far the log had got. With a ring of 4 that has 1 to 3 pinned and has
   reached 50, damage to the other two slots makes `read` name only 4 as lost, and the next event is
-  5. Ruling that out would take another record of the number, and another write for each event.
+  5. It needs no pins if the same block of the disk goes bad twice, since damaged slots are reused
+  first: the events logged between the two are lost unnamed, and their numbers repeat. The header
+  could rule that out by reserving numbers, say 1,000 at a time. That would change the format, and
+  up to 1,000 numbers would be skipped after such damage.
+- **May the remains of a damaged pinned event be overwritten?** They're kept, except when the end
+  marker was lost along with the newest events. Then the next command that may write, even one
+  that's refused, puts the marker over one of them, whose text may still have been legible. So copy
+  a damaged file first. Keeping it would mean giving up a whole event early, or refusing to log.
+- **Should `read` salvage what it can from a file that's refused?** Nothing is read or written if
+  the disk fails a read of any one sector, if the file has the wrong size, or if both headers, which
+  are side by side, are damaged. So one bad sector stops the logging and hides every pinned event.
+  `read` could print the whole slots with a warning. Writing on is riskier, as the error may pass.
+- **Should readers be able to hold up the logging?** `read` and `status` keep writers out while they
+  pass over the file, and there's no queue. On a million events, three loops that ran `status`
+  without a pause delayed an append by up to 5 s, and six by more than 20 s. A `feed` then stamps
+  its events late, unless they come with a time. Letting writers go first would take a second lock.
+- **Must a released event be named if it's lost?** A lost event is named while it's pinned, or until
+  a newer one has been overwritten. So an old one that has been released is only counted as an
+  unreadable slot, and once that's reused, `read` leaves it out and exits with 0. Naming it would
+  take a record of the stretches that were released.
+- **Does the disk have 512-byte sectors?** Many have 4,096-byte ones, and there a power cut during a
+  write may spoil seven other slots, even pinned ones. That would be reported as damage. A slot for
+  each such sector would make the file eight times as large.
 - **How many pins are needed?** They live in the fixed-size file, so there has to be a limit. It's
   100 at once, each of any length, with names of up to 60 bytes.
 - **Which states are valid?** The spec lists none, so any one word of up to 200 bytes is taken as a
@@ -21,24 +43,26 @@
 2. After any crash, the log carries on from the newest complete event, and an acknowledged number is
    never given out again. Damage can defeat this, in the one way that's given above.
 3. An acknowledged event stays until it's the oldest one that isn't pinned, and its space is needed.
-4. A pinned event is never overwritten.
+4. A pinned event is never overwritten. What damage has left of one can be, as given above.
 5. An acknowledged pin survives any crash, and lasts until it's released.
 6. When every event is pinned, a new one is refused plainly, and nothing is lost.
 7. The file never changes size.
 
 ## Other rules
 - Events are numbered from 1, and ordered by number. A time is only a label, and is shown in UTC.
+  One outside the years 0 to 9999 is refused.
 - An event that was interrupted may be in the log though it wasn't acknowledged. Sending it again
   logs it twice. A second crash can take it away again, and free its number, until the next command
   that writes has finished.
 - A running `feed` reads the file again once it has been replaced or changed. Until then it doesn't
   notice decay on the disk, or another program's edit that leaves the file's time as it was.
 - A pin or a release that was interrupted may show in `status`, and still be undone by a second
-  crash, until the next command that writes. Repeat it. Repeating a pin succeeds, and repeating a
-  release that took effect is refused.
+  crash, until the next command that writes. Repeat it. Repeating a pin succeeds, unless one of its
+  events has been lost, and repeating a release that took effect is refused.
 - Pins may overlap. A name can't be reused for another stretch until it's released.
 - `create` never replaces a file that has anything in it. If it's interrupted, it may leave an empty
-  one, which the next `create` takes over.
+  one, and a hidden `.saving~` file beside it. The next `create` takes over both. Until a `create`
+  has finished, other commands say that the file isn't a ring.
 - `feed` skips blank lines. It stops at a refusal or a bad line, having logged the lines before it.
   A last line with no line break is bad, and so is one of over 4,096 bytes.
 - `read` and `status` never change the file, and report damage to any slot but the spare. Damage
@@ -46,11 +70,7 @@
   The other commands carry on past damaged slots without a word.
 - A damaged slot is reused after the blank ones and before any event, but none is while a pinned
   event is lost. The exception is the slot where the end marker seems to belong, which is always
-  written. If the marker was lost along with the newest events, that slot held one of them.
-- A lost event is named while it's pinned, or until a newer one has been overwritten. So an old one
-  that has been released is only counted as an unreadable slot.
+  written.
 - If the end marker is unreadable and other slots are too, a number is skipped for each of those,
   since it may have held a newer event. That's a guess, so the list of lost events can then be too
   long. It can also be too short, and numbers repeat, if those slots held one event after another.
-- Nothing is read or written if both headers are damaged, if the file has the wrong size, or if the
-  disk fails a read.

@@ -23,6 +23,7 @@ and can stay running while others read and pin. `read` prints `NUMBER TIME EQUIP
 | 1 | Refused: every event is pinned, or the pin or release can't be honored |
 | 2 | A wrong command line or input line, or the file couldn't be read or written |
 | 3 | The file is damaged. `read` still prints the whole events, if it can, and names the lost ones |
+| 101 | The output couldn't be written, for which `feed` gives 2. An event may still have been logged |
 
 ## How it works
 The file has two copies of a header, which holds the pins, and then a 512-byte slot for each event
@@ -50,12 +51,14 @@ Reading, given that nothing else changes the file meanwhile:
 - The pins are those of the header that's in force: the only whole copy, or the later of two.
 - The events named as lost are just the missing ones that are pinned, or that come after the last
   one overwritten and no later than the newest known.
-- A slot and a header each decode to what was encoded, and no bytes make the slot's decoder panic.
+- A slot and a header each decode to what was encoded, and to nothing if the checksum is wrong. No
+  bytes make the slot's decoder panic.
 
 Writing, for every state of the ring that a command has read or a feed has remembered:
 - An append writes each event that it's given, with the next number and the ring's new position, and
   answers with that number. The last slot that it writes has the end marker.
-- No write lands on a pinned event, and a new event is never written over one that's held.
+- No write lands on a pinned event that's whole, and a new event is never written over one that's
+  held.
 - An event is given up only when no slot is blank and every older one is pinned. Damaged slots go
   before any event, but while a pinned event is lost, none is reused but the spare.
 - An append is refused as full only when no slot is blank, every event is pinned, and any damaged
@@ -63,7 +66,8 @@ Writing, for every state of the ring that a command has read or a feed has remem
 - A pin succeeds only if the ring holds its whole stretch, and then it's in both copies of the
   header. After a release, neither copy has it. No header that's written, even as a repair, drops or
   changes any other pin, and the only whole copy is never overwritten first.
-- Every write stays inside the file, and only `create` can resize, replace or remove one.
+- Every write stays inside the file, and only `create` can resize, replace or remove one. It only
+  saves over a file that it has found to be empty.
 - An append, a pin or a release locks the file before reading it, and succeeds only after all that
   it wrote has been synced.
 
@@ -83,5 +87,7 @@ every read, and miss about one random change in four billion.
 ## What damage can hide
 If the newest event and the end marker are both unreadable, the file may not show how far the log
 had got. `read` then names too few lost events, and **an acknowledged number can be given out
-again**. That's likeliest when nearly every event is pinned. And an old event that has been released
-isn't named if it's lost, though the damage is reported. NOTES.md has both limits in full.
+again**. That's likeliest when the same block of the disk goes bad twice, or nearly every event is
+pinned. The next write also goes over what's left of one lost event, even a pinned one, so copy a
+damaged file first. And an old event that has been released isn't named if it's lost, and the damage
+is only reported until its slot is reused. NOTES.md has these limits in full.
