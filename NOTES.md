@@ -6,10 +6,10 @@
   end marker. Damage can take both, or a power cut can take one after damage has taken the other.
   The file then can't show how far the log had got. With a ring of 4 that has 1 to 3 pinned and has
   reached 50, damage to the other two slots makes `read` name only 4 as lost, and the next event is
-  5. It needs no pins if the same block of the disk goes bad twice, since damaged slots are reused
-  first: the events logged between the two are lost unnamed, and their numbers repeat. The header
-  could rule that out by reserving numbers, say 1,000 at a time. That would change the format, and
-  up to 1,000 numbers would be skipped after such damage.
+  5. It needs no pins if a block of the disk goes bad again before the log has moved past it.
+  Damaged slots are reused first, so the events logged in between are lost unnamed, and their
+  numbers repeat. The header could rule that out by reserving numbers, say 1,000 at a time. That
+  would change the format, and up to 1,000 numbers would be skipped after such damage.
 - **May the remains of a damaged pinned event be overwritten?** They're kept, except when the end
   marker was lost along with the newest events. Then the next command that may write, even one
   that's refused, puts the marker over one of them, whose text may still have been legible. So copy
