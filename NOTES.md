@@ -1,19 +1,6 @@
 # Notes
 
 ## Open questions
-- **Is it acceptable that damage can make an acknowledged number be given out again?** It happens
-  only if no whole slot records that number, which takes the loss of both the newest event and the
-  end marker. Damage can take both, or a power cut can take one after damage has taken the other.
-  The file then can't show how far the log had got. With a ring of 4 that has 1 to 3 pinned and has
-  reached 50, damage to the other two slots makes `read` name only 4 as lost, and the next event is
-  5. It needs no pins if a block of the disk goes bad again before the log has moved past it.
-  Damaged slots are reused first, so the events logged in between are lost unnamed, and their
-  numbers repeat. The header could rule that out by reserving numbers, say 1,000 at a time. That
-  would change the format, and up to 1,000 numbers would be skipped after such damage.
-- **May the remains of a damaged pinned event be overwritten?** They're kept, except when the end
-  marker was lost along with the newest events. Then the next command that may write, even one
-  that's refused, puts the marker over one of them, whose text may still have been legible. So copy
-  a damaged file first. Keeping it would mean giving up a whole event early, or refusing to log.
 - **Should `read` salvage what it can from a file that's refused?** Nothing is read or written if
   the disk fails a read of any one sector, if the file has the wrong size, or if both headers, which
   are side by side, are damaged. So one bad sector stops the logging and hides every pinned event.
@@ -22,31 +9,38 @@
   pass over the file, and there's no queue. On a million events, three loops that ran `status`
   without a pause delayed an append by up to 5 s, and six by more than 20 s. A `feed` then stamps
   its events late, unless they come with a time. Letting writers go first would take a second lock.
-- **Must a released event be named if it's lost?** A lost event is named while it's pinned, or until
-  a newer one has been overwritten. So an old one that has been released is only counted as an
-  unreadable slot, and once that's reused, `read` leaves it out and exits with 0. Naming it would
-  take a record of the stretches that were released.
-- **Does the disk have 512-byte sectors?** Many have 4,096-byte ones, and there a power cut during a
-  write may spoil seven other slots, even pinned ones. That would be reported as damage. A slot for
-  each such sector would make the file eight times as large.
-- **How many pins are needed?** They live in the fixed-size file, so there has to be a limit. It's
-  100 at once, each of any length, with names of up to 60 bytes.
-- **Which states are valid?** The spec lists none, so any one word of up to 200 bytes is taken as a
-  name or a state. Nothing checks that the interlocking's changes were safe.
-- **When is a released event's turn?** It's taken to be by age, wherever the event is in the file.
-  So an old one that's released is usually the next to go.
-- **May a pin reach beyond what the ring holds?** It's refused if any of its events is overwritten,
-  lost or still to come. To keep a stretch that has a gap, pin each side.
 
 ## Rules that must always hold
 1. A half-written or damaged event is never shown.
 2. After any crash, the log carries on from the newest complete event, and an acknowledged number is
-   never given out again. Damage can defeat this, in the one way that's given above.
+   never given out again. Damage can defeat this, in the one way that's under Limits.
 3. An acknowledged event stays until it's the oldest one that isn't pinned, and its space is needed.
-4. A pinned event is never overwritten. What damage has left of one can be, as given above.
+4. A pinned event is never overwritten. What damage has left of one can be (see Limits).
 5. An acknowledged pin survives any crash, and lasts until it's released.
 6. When every event is pinned, a new one is refused plainly, and nothing is lost.
 7. The file never changes size.
+
+## Limits
+The owner has accepted these.
+- Damage can make an acknowledged number be given out again, if no whole slot records it. That takes
+  the loss of both the newest event and the end marker. Damage can take both, or a power cut can
+  take one after damage has taken the other. With a ring of 4 that has 1 to 3 pinned and has reached
+  50, damage to the other two slots makes `read` name only 4 as lost, and the next event is 5. It
+  needs no pins if a block of the disk goes bad again before the log has moved past it, since
+  damaged slots are reused first.
+- After that loss, the next command that may write, even one that's refused, puts the marker over
+  the remains of one lost event, even a pinned one. So copy a damaged file first.
+- A lost event is named while it's pinned, or until a newer one has been overwritten. An old one
+  that has been released is only counted as an unreadable slot, and once that's reused, `read`
+  leaves it out and exits with 0.
+- The disk has to have 512-byte sectors. With 4,096-byte ones, a power cut during a write may spoil
+  seven other slots, even pinned ones. That would be reported as damage.
+- There are at most 100 pins at once, each of any length, with names of up to 60 bytes.
+- Any one word of up to 200 bytes is taken as a name or a state. Nothing checks that the
+  interlocking's changes were safe.
+- A released event's turn goes by its age, so an old one is usually the next to go.
+- A pin is refused if any of its events is overwritten, lost or still to come. To keep a stretch
+  that has a gap, pin each side.
 
 ## Other rules
 - Events are numbered from 1, and ordered by number. A time is only a label, and is shown in UTC.
