@@ -1,8 +1,14 @@
 // What the real main shows of a file that can't be used as a ring, and that it leaves it alone.
 import codec
+import io
+import random
+import system { FakeDisk }
 import server/scenarios { CommandResult, read_file_bytes, run_command, write_file }
 import ./disks { BadSectors }
 import ./main
+import ./pins { Pin, Stretch }
+import ./slots { Payload, Position, SlotIndex }
+import ./store
 
 fn with_tool(bad_sectors: List<Int> = [], scene: fn()) {
   scenarios.run(() => {
@@ -134,4 +140,131 @@ test "a folder or a missing file isn't taken for a damaged ring" with scenarios 
     expect run_command("{command} ring")
       == CommandResult { exit_code: 2, stderr: "ringlog: ring: no such file or folder\n" }
   })
+}
+
+// A sound ring, in which each event's text is "event" and its number.
+data Sample { bytes: List<u8>, slot_count: Int, newest: Int, pinned: Stretch }
+
+fn log_events(first: Int, last: Int) {
+  payloads = List.filled_by(last - first + 1, i => Payload("event {first + i}.".into_bytes()))
+  var appender = store.Appender()
+  _ = appender.append("ring", payloads)
+}
+
+fn draw_sample(edit rng: random.Rng, capacity: Int) -> Sample {
+  early = 2 + rng.below(2 * capacity)
+  newest = early + rng.below(capacity)
+  pinned = Stretch { first: early - 1, last: early }
+  with Fs, Disk, FileInfo, FileControl = FakeDisk.new() {
+    store.create("ring", capacity)
+    log_events(1, early)
+    store.pin("ring", Pin { name: "a", stretch: pinned })
+    log_events(early + 1, newest)
+    Sample { bytes: io.read("ring"), slot_count: capacity + 1, newest, pinned }
+  }
+}
+
+// The event in a slot, going by its text alone.
+fn Sample.number_in(self, index: Int) -> Int? {
+  (try @bytes[slot_at(index) + 28..slot_at(index + 1)].strip_prefix("event ")).cut('.').0.to_int()
+}
+
+type Harm = cut | grow | lose_headers | contradict | bad_sector | bad_header_sector | flip_bit
+
+data Wreck { bytes: List<u8>, bad_sectors: List<Int> = [] }
+
+fn Wreck.flip_bit(edit self, edit rng: random.Rng, from: Int, to: Int) {
+  at = from + rng.below(to - from)
+  if at < @bytes.size { @bytes[at] ^= u8(1 << rng.below(8)) }
+}
+
+fn Wreck.suffer(edit self, edit rng: random.Rng, harm: Harm, sample: Sample) {
+  size = sample.bytes.size
+  match harm {
+    :cut => @bytes.truncate(size - 1 - rng.below([512, size - slot_at(0), size][rng.below(3)]))
+    :grow => @bytes.grow_by(1 + rng.below(2000), u8(rng.below(2)))
+    :lose_headers => {
+      @flip_bit(edit rng, 0, 8192)
+      @flip_bit(edit rng, 8192, 16384)
+    }
+    :contradict => {
+      // The latest record names a spare slot that doesn't exist.
+      index = SlotIndex(rng.below(sample.slot_count))
+      spare = SlotIndex(sample.slot_count)
+      record =
+        slots.encode(:blank(Position { newest: sample.newest + 1, overwritten: 0, spare }), index)
+      @bytes[slot_at(index)..slot_at(index + 1)].copy_from(record)
+    }
+    :bad_sector => @bad_sectors.push(32 + rng.below(sample.slot_count))
+    :bad_header_sector => @bad_sectors.push(rng.below(32))
+    :flip_bit => @flip_bit(edit rng, 0, size)
+  }
+}
+
+// Whether the disk still gives these bytes of the sample, but for any zeros cut off their end.
+fn Wreck.keeps(self, sample: Sample, from: Int, to: Int) -> Bool {
+  not @bad_sectors.any(sector => from <= sector * 512 < to)
+    and every at in from..to { (@bytes.get(at) else 0) == sample.bytes[at] }
+}
+
+fn check_wreck(edit rng: random.Rng, sample: Sample, wreck: Wreck) {
+  kept = List
+    .filled_by(sample.slot_count, index => index)
+    .filter(index => wreck.keeps(sample, slot_at(index), slot_at(index + 1)))
+    .filter_map(index => sample.number_in(index))
+    .sorted()
+  from = 1 + rng.below(sample.newest)
+  to = from + rng.below(sample.newest)
+  has_header =
+    [0, 8192].any(at => at + 8192 <= wreck.bytes.size and wreck.keeps(sample, at, at + 8192))
+
+  with_tool(wreck.bad_sectors, () => {
+    write_file("ring", wreck.bytes)
+    for (command, shown) in [
+      ("read ring", lines_for(kept)),
+      ("read ring --from {from} --to {to}", lines_for(kept.filter(number => from <= number <= to))),
+      ("status ring", if has_header { "pin a {sample.pinned}\n" } else { "" }),
+    ] {
+      result = run_command(command)
+      expect (result.exit_code, result.stdout) == (3, shown)
+      expect result.stderr.ends_with(". Events may be missing\n")
+    }
+
+    for command in ["append ring signal S1 red", "feed ring", "pin ring b 1 1", "release ring a"] {
+      result = run_command(command, input: "signal S1 red\n")
+      exit_code = if result.stderr == "ringlog: {disk_error}\n" { 2 } else { 3 }
+      expect (result.exit_code, result.stdout) == (exit_code, "")
+    }
+
+    expect read_file_bytes("ring") == wreck.bytes
+  })
+}
+
+fn lines_for(numbers: [Int]) -> Text {
+  numbers.map(number => "{number} event {number}.\n").join("")
+}
+
+test "whatever makes a file unusable, just its unharmed events are shown, and it's left alone" (
+  seed: u16,
+) with scenarios {
+  var rng = random.new(seed)
+  sample = draw_sample(edit rng, capacity: 3 + rng.below(8))
+  var wreck = Wreck { bytes: sample.bytes }
+
+  // A flipped bit alone leaves a ring that can be used.
+  wreck.suffer(edit rng, each(Harm.all.filter(harm => harm != :flip_bit)), sample)
+  others: List<Harm> = [:cut, :bad_sector, :bad_header_sector, :flip_bit]
+  for _ in 0..rng.below(4) {
+    wreck.suffer(edit rng, others[rng.below(others.size)], sample)
+  }
+
+  check_wreck(edit rng, sample, wreck)
+}
+
+test "in a ring that takes several reads, damage hides nothing beside it or after it"
+    with scenarios {
+  var rng = random.new(1)
+  sample = draw_sample(edit rng, capacity: 1100)
+  check_wreck(edit rng, sample, Wreck { bytes: sample.bytes, bad_sectors: [32 + 511, 32 + 1024] })
+  check_wreck(edit rng, sample, Wreck { bytes: sample.bytes[..slot_at(1024) - 1] })
 }
