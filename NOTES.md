@@ -1,10 +1,6 @@
 # Notes
 
 ## Open questions
-- **Should `read` salvage what it can from a file that's refused?** Nothing is read or written if
-  the disk fails a read of any one sector, if the file has the wrong size, or if both headers, which
-  are side by side, are damaged. So one bad sector stops the logging and hides every pinned event.
-  `read` could print the whole slots with a warning. Writing on is riskier, as the error may pass.
 - **Should readers be able to hold up the logging?** `read` and `status` keep writers out while they
   pass over the file, and there's no queue. On a million events, three loops that ran `status`
   without a pause delayed an append by up to 5 s, and six by more than 20 s. A `feed` then stamps
@@ -19,6 +15,9 @@
 5. An acknowledged pin survives any crash, and lasts until it's released.
 6. When every event is pinned, a new one is refused plainly, and nothing is lost.
 7. The file never changes size.
+8. Damage to one part of the file never hides a whole event that's still in its place.
+9. No command changes a file that it has found unusable: one that has the wrong size, has lost both
+   headers, contradicts itself, or has a part that the disk fails to read.
 
 ## Limits
 The owner has accepted these.
@@ -68,3 +67,10 @@ The owner has accepted these.
 - If the end marker is unreadable and other slots are too, a number is skipped for each of those,
   since it may have held a newer event. That's a guess, so the list of lost events can then be too
   long. It can also be too short, and numbers repeat, if those slots held one event after another.
+- In an unusable file, `read` goes by each slot's checksum alone. So it may show an event that had
+  just been given up, and it misses those that have been shifted. An event counts as whole if the
+  file is cut off in the zeros after its text. Only the first fault that's found is named.
+- A file that isn't a ring can't be told from one that has lost both headers, so `read` searches all
+  of it, and gives the same warning.
+- The system may fail a read of a whole page, usually eight slots, for one bad sector. `read` can
+  only show what the system gives it.

@@ -22,8 +22,13 @@ and can stay running while others read and pin. `read` prints `NUMBER TIME EQUIP
 |-|-|
 | 1 | Refused: every event is pinned, or the pin or release can't be honored |
 | 2 | A wrong command line or input line, or the file couldn't be read or written |
-| 3 | The file is damaged. `read` still prints the whole events, if it can, and names the lost ones |
+| 3 | The file is damaged. `read` still prints the whole events, and names the lost ones if it can |
 | 101 | The output couldn't be written, for which `feed` gives 2. An event may still have been logged |
+
+A file is unusable if it has the wrong size, has lost both headers, contradicts itself or has a part
+that the disk fails to read. `read` then prints every whole event that's still in its place, and
+`status` just the pins, if a header is whole. Both exit with 3, and warn that events may be missing.
+The commands that write leave it alone, and exit with 3, or with 2 if the disk failed.
 
 ## How it works
 The file has two copies of a header, which holds the pins, and then a 512-byte slot for each event

@@ -7,7 +7,7 @@ import time
 import ./events { Equipment, Event, Word }
 import ./feed
 import ./headers { Capacity }
-import ./pins { Pin, PinName, Stretch }
+import ./pins { Pin, PinName, Pins, Stretch }
 import ./ring { Ring }
 import ./slots { max_number }
 import ./store
@@ -83,24 +83,45 @@ fn run(command: Command) {
 
 fn print_events(path: Path, options: ReadOptions) {
   (from, to) = (options.from else 1, options.to else max_number)
-  (state, entries) = store.read(path, number => from <= number <= to)
+  (state, entries) = store.read(
+    path,
+    number => from <= number <= to,
+  ) catch store.SalvagedEvents(salvaged) {
+    print_entries(salvaged.entries)
+    fail Incomplete { reason: salvaged.reason }
+  }
+
+  print_entries(entries)
+  fail_if_damaged(state)
+}
+
+fn print_entries(entries: [store.Entry]) {
   for entry in entries {
     // The file may have come from someone else.
     Console.print("{entry.number} {printf.replace_control_chars(entry.payload.utf8_lossy())}")
   }
-
-  fail_if_damaged(state)
 }
 
 fn print_status(path: Path) {
-  (state, _) = store.read(path, _ => false)
+  state = store.status(path) catch store.SalvagedPins(salvaged) {
+    print_pins(salvaged.pins)
+    fail Incomplete { reason: salvaged.reason }
+  }
+
   Console.print("capacity {state.slots.size - 1}")
   Console.print("events {state.numbers().size}")
   Console.print("next {state.position.newest + 1}")
   Console.print("pinned {state.numbers().count(number => state.pins.protects(number))}")
-  for pin in state.pins.all { Console.print("pin {pin.name} {pin.stretch}") }
+  print_pins(state.pins)
   fail_if_damaged(state)
 }
+
+fn print_pins(held: Pins) {
+  for pin in held.all { Console.print("pin {pin.name} {pin.stretch}") }
+}
+
+// What was printed is only what could be salvaged.
+data Incomplete { reason: store.Unusable }
 
 data Damage { slots: Int, lost: List<Stretch> }
 
@@ -138,6 +159,8 @@ fn main() -> u8 {
       io.Error(error) => report(exit_failed, error.unquoted())
       Damage(damage) => report(exit_damaged, "{damage}")
       store.Unusable(reason) => report(exit_damaged, "the file can't be used: {reason}")
+      Incomplete(output) =>
+        report(exit_damaged, "the file can't be used: {output.reason}. Events may be missing")
     }
   }
 

@@ -74,13 +74,16 @@ test "a file that's missing, foreign or cut short is refused" with scenarios {
     write_file("notes", "hello")
     expect run_command("status notes") == failure(
       3,
-      "the file can't be used: it isn't a ring file, or both copies of its header are damaged",
+      "the file can't be used: it isn't a ring file, or both copies of its header are damaged"
+        + ". Events may be missing",
     )
 
     _ = output_of("create ring --events 3")
     write_file("ring", ring_bytes()[..18000])
-    expect run_command("status ring")
-      == failure(3, "the file can't be used: it has 18000 bytes, and should have 18432")
+    expect run_command("status ring") == failure(
+      3,
+      "the file can't be used: it has 18000 bytes, and should have 18432. Events may be missing",
+    )
   })
 }
 

@@ -8,7 +8,11 @@ import ./slots { Number, Payload, Record, SlotIndex, slot_size }
 
 const slots_per_read = 512
 
-pub type Unusable = no_header | wrong_size(actual: Int, expected: Int) | inconsistent
+pub type Unusable =
+  | no_header
+  | wrong_size(actual: Int, expected: Int)
+  | inconsistent
+  | unreadable(io.Error)
 
 pub Unusable is Shown {
   fn text(self) -> Text {
@@ -16,6 +20,7 @@ pub Unusable is Shown {
       :no_header => "it isn't a ring file, or both copies of its header are damaged"
       :wrong_size(actual, expected) => "it has {actual} bytes, and should have {expected}"
       :inconsistent => "its slots and its pins contradict each other"
+      :unreadable(error) => "the disk fails to read part of it ({error.unquoted()})"
     }
   }
 }
@@ -58,6 +63,10 @@ pub fn create(path: Path, capacity: Capacity) {
 
 pub data Entry { number: Number, payload: Payload }
 
+// How `read` and `status` fail if the file can't be used as a ring: with what's left of it.
+pub data SalvagedEvents { reason: Unusable, entries: List<Entry> }
+pub data SalvagedPins { reason: Unusable, pins: Pins }
+
 // Returns the ring's state, and the wanted events in order. It changes nothing, even after a crash.
 // They're gathered in memory, so that whoever is slow to take them doesn't hold up the writers.
 pub fn read(path: Path, is_wanted: fn(Number) -> Bool) -> (Ring, List<Entry>) {
@@ -92,9 +101,58 @@ pub fn read(path: Path, is_wanted: fn(Number) -> Bool) -> (Ring, List<Entry>) {
 
   file = io.open(path)
   file.lock(shared: true)
-  (state, _, found) = scan(file, read_header(file).header, is_wanted)
+  (state, found) = read_ring(file, is_wanted) catch Unusable(reason) {
+    fail SalvagedEvents { reason, entries: salvage(file, is_wanted) }
+  }
+
   entries = held_in_order(found, state.slots)
   (state, entries)
+}
+
+// Returns the ring's state, as `read` does.
+pub fn status(path: Path) -> Ring {
+  claim never uses files except [files.read, io.File.lock]
+  claim before read_header(_) { io.File.lock returned _ }
+  claim if succeeds {
+    last read_header returned found and result.pins == found.header.pins
+  }
+
+  claim every contents: List<u8> {
+    if succeeds and io.holds(path.display(), contents) {
+      contents.size == 2 * header_size + result.slots.size * slot_size
+        and is_ring_of(contents, result)
+    }
+  }
+
+  file = io.open(path)
+  file.lock(shared: true)
+  (state, _) = read_ring(file, _ => false) catch Unusable(reason) {
+    first = unless_unreadable(() => read_copy(file, :first))
+    second = unless_unreadable(() => read_copy(file, :second))
+    fail SalvagedPins { reason, pins: headers.current(first, second)?.header.pins else Pins() }
+  }
+
+  state
+}
+
+// To a reader, a part that the disk fails to read is one more kind of damage.
+fn read_ring(file: io.File, is_wanted: fn(Number) -> Bool) -> (Ring, List<(SlotIndex, Entry)>) {
+  (state, _, found) = scan(file, read_header(file).header, is_wanted) catch io.Error(error) {
+    if is_disk_fault(error) { fail Unusable.unreadable(error) }
+    fail error
+  }
+
+  (state, found)
+}
+
+// Whether the disk gave an error or no answer. A read also fails if the file is a folder, say.
+fn is_disk_fault(error: io.Error) -> Bool { error.reason is :other | :busy }
+
+fn unless_unreadable<T: Owned>(attempt: fn() -> T? fails io.Error) -> T? {
+  attempt() catch error {
+    if not is_disk_fault(error) { fail error }
+    none
+  }
 }
 
 // The spare slot may still have an event that has been given up.
@@ -583,4 +641,40 @@ spec fn agrees(contents: [u8], survey: Survey, found: [(SlotIndex, Entry)]) -> B
     number_of(slot) == number_in(contents, index)
       and reached_in(contents, index) <= survey.latest.newest
   }) and (every (index, entry) in found { is_stored(contents, index, entry) })
+}
+
+// Returns the wanted events, in order, of a file that can't be used as a ring. It goes by each
+// slot's checksum alone, since the header and the other slots may be wrong.
+fn salvage(file: io.File, is_wanted: fn(Number) -> Bool) -> List<Entry> {
+  claim never uses files except [files.read, is_wanted]
+
+  slot_count = min((file.size() - slot_offset(0)).ceil_div(slot_size), 1 << 32)
+  var entries = List<Entry>()
+  for first in 0..slot_count by slots_per_read {
+    count = min(slots_per_read, slot_count - first)
+    piece = unless_unreadable(() => file.read_exact(slot_offset(first), count * slot_size))
+    for i in 0..count {
+      index = SlotIndex(first + i)
+      record = if piece is some(bytes) {
+        slots.decode(bytes[i * slot_size..(i + 1) * slot_size], index)
+      } else {
+        unless_unreadable(() => read_padded_slot(file, index))
+      }
+
+      if record is some(:event(position, payload)) and is_wanted(position.newest) {
+        entries.push(Entry { number: position.newest, payload })
+      }
+    }
+  }
+
+  entries.sort_by_int(entry => entry.number)
+  entries
+}
+
+// A slot ends in zeros, so its event is still whole if the file has been cut off among those.
+fn read_padded_slot(file: io.File, index: SlotIndex) -> Record? {
+  var bytes = [u8(0); slot_size]
+  size = file.read_at(slot_offset(index), edit bytes)
+  bytes[size..].fill(0)
+  slots.decode(bytes, index)
 }
