@@ -1,4 +1,5 @@
 import system { FakeDisk, OpenFile }
+import tasks
 
 // A disk on which a write that the power cuts short may leave garbage.
 pub fn garbling_disk() -> FakeDisk {
@@ -25,6 +26,26 @@ pub BadSectors is Disk {
 
   forward open, open_like, open_to_change, open_above, save_target, draft, draft_in_turn, draft_like
   forward create_to_replace, publish, copy_range, write_at, sync, sync_yielding, resize, reserve
+  forward truncate_and_reopen, size, stat_file, lock, is_locked, sync_parent, unlink, keep_open
+  forward free_space, close, real_path
+}
+
+// Wraps a disk, so that each long read, as in a pass over the slots, and each sync takes a while.
+pub data SlowDisk { read: Duration, sync: Duration }
+
+pub SlowDisk is Disk {
+  fn read_at_yielding(self, file: OpenFile, at: Int, edit into: [u8]) -> Disk.read_at_yielding {
+    _ = tasks.sleep(@read)
+    Disk.read_at_yielding(file, at, edit into)
+  }
+
+  fn sync_yielding(self, file: OpenFile, whole: Bool) -> Disk.sync_yielding {
+    _ = tasks.sleep(@sync)
+    Disk.sync_yielding(file, whole)
+  }
+
+  forward open, open_like, open_to_change, open_above, save_target, draft, draft_in_turn, draft_like
+  forward create_to_replace, publish, copy_range, read_at, write_at, sync, resize, reserve
   forward truncate_and_reopen, size, stat_file, lock, is_locked, sync_parent, unlink, keep_open
   forward free_space, close, real_path
 }
