@@ -1,6 +1,7 @@
 // How long commands wait for one another, with the real main on a simulated machine.
+import random
 import tasks
-import server/scenarios { run_command, start_command }
+import server/scenarios { HostProcess, run_command, start_command }
 import ./disks { SlowDisk }
 import ./main
 
@@ -44,5 +45,91 @@ test "readers that keep coming don't hold up a feed's event" with scenarios {
 
     feed.type_text("signal S2 red\n")
     expect time_among_readers(pass / 3, () => feed.stdout() == "2\n") is some(wait) and wait <= pass
+  })
+}
+
+table Command | arguments: Str              | writes: Bool | exit_code: Int {
+  status      | "status ring"               | false        | 0
+  read        | "read ring"                 | false        | 0
+  append      | "append ring signal S1 red" | true         | 0
+  feed        | "feed ring"                 | true         | 0
+  pin         | "pin ring a 1 1"            | true         | 0
+  release     | "release ring b"            | true         | 1
+  create      | "create ring --events 8"    | true         | 2
+}
+
+data Run { command: Command, process: HostProcess, due: MonotonicTime }
+
+// Time for a command's syncs, and for the next one to notice that it has finished.
+const slack = 15ms
+
+// Readers overlap one another, and a writer overlaps nobody. So a command is due one pass after the
+// earlier ones that it can't overlap, whatever starts later.
+fn due_time(command: Command, earlier: [Run]) -> MonotonicTime {
+  var start = Clock.monotonic()
+  for run in earlier {
+    if command.writes or run.command.writes { start = max(start, run.due) }
+  }
+
+  start + pass + slack
+}
+
+test "a command waits only for those that started before it, even if some are killed" (seed: u16)
+    with scenarios {
+  var rng = random.new(seed)
+  writer_percent = [5, 25, 80][rng.below(3)]
+  with_ring(() => {
+    _ = run_command("pin ring a 1 1")
+    var runs = List<Run>(), to_start = 20
+    while to_start > 0 or not runs.is_empty() {
+      if to_start > 0 and rng.below(2) == 0 {
+        writes = rng.below(100) < writer_percent
+        choices = Command.all.filter(command => command.writes == writes)
+        command = choices[rng.below(choices.size)]
+        process = start_command(command.arguments, piped_input: "".bytes)
+        runs.push(Run { command, process, due: due_time(command, runs) })
+        to_start -= 1
+      }
+
+      if not runs.is_empty() and rng.below(20) == 0 {
+        runs.remove(rng.below(runs.size)).process.signal(:kill)
+      }
+
+      _ = tasks.sleep(30ms)
+      for run in runs {
+        if run.process.exit_code() is some(code) {
+          expect code == run.command.exit_code
+        } else {
+          expect Clock.monotonic() < run.due
+        }
+      }
+
+      runs.retain(run => run.process.exit_code() is none)
+    }
+  })
+}
+
+test "a feed catches up with a long burst while readers keep coming" with scenarios {
+  with_ring(() => {
+    feed = start_command("feed ring", piped_input: "signal S2 red\n".repeat(2000).bytes)
+    time = time_among_readers(pass / 3, () => feed.exit_code() is not none)
+    expect feed.stdout().ends_with("\n2001\n")
+
+    // It has about half of the time, once it has started.
+    expect time is some(taken) and taken <= sync * 2000 * 2 + pass * 5
+  })
+}
+
+test "a reader and a release get their turns while feeds are busy" with scenarios {
+  with_ring(() => {
+    input = "signal S2 red\n".repeat(3000)
+    feeds = List.filled_by(each(1, 2), _ => start_command("feed ring", piped_input: input.bytes))
+    _ = tasks.sleep(1s)
+    for command in ["status ring", "release ring a"] {
+      expect start_command(command).wait_for_exit(2s) is not none
+    }
+
+    expect feeds.all(feed => feed.exit_code() is none)
+    for feed in feeds { feed.signal(:kill) }
   })
 }
