@@ -1,10 +1,11 @@
 # Notes
 
 ## Open questions
-- **Should readers be able to hold up the logging?** `read` and `status` keep writers out while they
-  pass over the file, and there's no queue. On a million events, three loops that ran `status`
-  without a pause delayed an append by up to 5 s, and six by more than 20 s. A `feed` then stamps
-  its events late, unless they come with a time. Letting writers go first would take a second lock.
+- **Is the ring always written on Linux, on a local disk?** It's taken to be. Commands line up by
+  locks on bytes of the ring, which Linux keeps apart from the lock on the whole file. A Mac, NFS
+  and SMB don't, so there a command that writes may wait for good. Reading a copy there should work,
+  but hasn't been tried. A helper file would serve them all, but the program would need the right
+  to write beside the ring, and a link or another user could miss the line.
 
 ## Rules that must always hold
 1. A half-written or damaged event is never shown.
@@ -18,6 +19,9 @@
 8. Damage to one part of the file never hides a whole event that's still in its place.
 9. No command changes a file that it has found unusable: one that has the wrong size, has lost both
    headers, contradicts itself, or has a part that the disk fails to read.
+10. No number of readers can keep an event from being logged, and a busy feed can't keep a reader
+    out. A killed command leaves nobody waiting.
+11. `read` and `status` show the ring as it stood at one moment.
 
 ## Limits
 The owner has accepted these.
@@ -74,3 +78,7 @@ The owner has accepted these.
   of it, and gives the same warning.
 - The system may fail a read of a whole page, usually eight slots, for one bad sector. `read` can
   only show what the system gives it.
+- A command that's suspended, as by Ctrl-Z, holds up later ones if it has its turn or is waiting for
+  it. A command says so on standard error once it has waited for 10 s.
+- Commands still exclude one another, but go in no order, if the disk can't lock a file's bytes or
+  another program has locked them all. An earlier release doesn't wait in line either.

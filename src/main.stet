@@ -11,6 +11,7 @@ import ./pins { Pin, PinName, Pins, Stretch }
 import ./ring { Ring }
 import ./slots { max_number }
 import ./store
+import ./turns
 
 // Once a ring has been created, it's only changed by writing a header or a slot. The store's claims
 // say what those hold.
@@ -19,12 +20,15 @@ claim never uses files except [
   store.create,
   store.Writer.write,
   io.open_to_write,
-  io.File.lock,
+  turns.wait_for_turn,
   io.sync_parent,
 ]
 
 claim never uses store.Writer.write except [store.Writer.write_copy, store.Writer.write_slot]
 claim never uses store.Writer.write_copy except [store.Writer.write_header]
+
+// No command goes for the file's lock out of turn.
+claim never uses io.File.lock except [turns.wait_for_turn]
 
 // Logs an interlocking's signal and points changes in a circular file of fixed size.
 type Command =

@@ -1,10 +1,11 @@
 // The ring file: two copies of the header, and then the slots. This is the only module that
-// touches it. Readers share the file's lock, and a writer has it alone.
+// reads or writes it, and it waits for its turn first.
 import io
 import ./headers { Capacity, Current, Header, Side, header_size }
 import ./pins { Pin, PinName, Pins, Stretch }
 import ./ring { Ending, Ring, Slot, Survey }
 import ./slots { Number, Payload, Record, SlotIndex, slot_size }
+import ./turns
 
 const slots_per_read = 512
 
@@ -36,7 +37,7 @@ fn file_size(capacity: Capacity) -> Int { slot_offset(capacity + 1) }
 // now.
 pub fn create(path: Path, capacity: Capacity) {
   // It only saves over a file that it has found to be empty.
-  claim never uses files except [files.read, io.open_to_write, io.File.lock, io.save_with]
+  claim never uses files except [files.read, io.open_to_write, turns.wait_for_turn, io.save_with]
   claim before io.save_with(saved, _, _) {
     last io.stat(looked_at) returned seen
       and identical(looked_at, saved)
@@ -47,7 +48,7 @@ pub fn create(path: Path, capacity: Capacity) {
   // A save replaces whatever has the name, so first claim that with an empty file. One that a crash
   // has left is taken over. Look by name, as the last holder of the lock may have saved over it.
   placeholder = io.open_to_write(path, durable: false)
-  placeholder.lock()
+  turns.wait_for_turn(placeholder, :writer)
   if not (io.stat(path) is some(found) and found.kind is :file and found.size == 0) {
     fail io.error(path, :exists)
   }
@@ -70,7 +71,7 @@ pub data SalvagedPins { reason: Unusable, pins: Pins }
 // Returns the ring's state, and the wanted events in order. It changes nothing, even after a crash.
 // They're gathered in memory, so that whoever is slow to take them doesn't hold up the writers.
 pub fn read(path: Path, is_wanted: fn(Number) -> Bool) -> (Ring, List<Entry>) {
-  claim never uses files except [files.read, io.File.lock, is_wanted]
+  claim never uses files except [files.read, turns.wait_for_turn, is_wanted]
   claim before read_header(_) { io.File.lock returned _ }
   claim if succeeds {
     last read_header returned found and result.0.pins == found.header.pins
@@ -100,7 +101,7 @@ pub fn read(path: Path, is_wanted: fn(Number) -> Bool) -> (Ring, List<Entry>) {
   }
 
   file = io.open(path)
-  file.lock(shared: true)
+  turns.wait_for_turn(file, :reader)
   (state, found) = read_ring(file, is_wanted) catch Unusable(reason) {
     fail SalvagedEvents { reason, entries: salvage(file, is_wanted) }
   }
@@ -111,7 +112,7 @@ pub fn read(path: Path, is_wanted: fn(Number) -> Bool) -> (Ring, List<Entry>) {
 
 // Returns the ring's state, as `read` does.
 pub fn status(path: Path) -> Ring {
-  claim never uses files except [files.read, io.File.lock]
+  claim never uses files except [files.read, turns.wait_for_turn]
   claim before read_header(_) { io.File.lock returned _ }
   claim if succeeds {
     last read_header returned found and result.pins == found.header.pins
@@ -125,7 +126,7 @@ pub fn status(path: Path) -> Ring {
   }
 
   file = io.open(path)
-  file.lock(shared: true)
+  turns.wait_for_turn(file, :reader)
   (state, _) = read_ring(file, _ => false) catch Unusable(reason) {
     first = unless_unreadable(() => read_copy(file, :first))
     second = unless_unreadable(() => read_copy(file, :second))
@@ -336,7 +337,7 @@ fn Writer.open(path: Path, take known: Remembered? = none) -> Writer {
   }
 
   file = io.open_to_write(path, create: false)
-  file.lock()
+  turns.wait_for_turn(file, :writer)
   current = read_header(file)
   if take known is some(remembered) and is_unchanged(file, current, remembered) {
     return Writer { file, current, state: take remembered.state }

@@ -1,5 +1,7 @@
 // How long commands wait for one another, with the real main on a simulated machine.
+import io
 import random
+import system { FakeDisk }
 import tasks
 import server/scenarios { HostProcess, run_command, start_command }
 import ./disks { SlowDisk }
@@ -41,10 +43,10 @@ test "readers that keep coming don't hold up a feed's event" with scenarios {
     feed = start_command("feed ring")
     _ = tasks.sleep(1s)
     _ = start_command("status ring")
-    _ = tasks.sleep(pass / 3)
+    _ = tasks.sleep(pass / 4)
 
     feed.type_text("signal S2 red\n")
-    expect time_among_readers(pass / 3, () => feed.stdout() == "2\n") is some(wait) and wait <= pass
+    expect time_among_readers(pass / 4, () => feed.stdout() == "2\n") is some(wait) and wait <= pass
   })
 }
 
@@ -112,7 +114,7 @@ test "a command waits only for those that started before it, even if some are ki
 test "a feed catches up with a long burst while readers keep coming" with scenarios {
   with_ring(() => {
     feed = start_command("feed ring", piped_input: "signal S2 red\n".repeat(2000).bytes)
-    time = time_among_readers(pass / 3, () => feed.exit_code() is not none)
+    time = time_among_readers(pass / 4, () => feed.exit_code() is not none)
     expect feed.stdout().ends_with("\n2001\n")
 
     // It has about half of the time, once it has started.
@@ -131,5 +133,29 @@ test "a reader and a release get their turns while feeds are busy" with scenario
 
     expect feeds.all(feed => feed.exit_code() is none)
     for feed in feeds { feed.signal(:kill) }
+  })
+}
+
+test "the file's lock keeps commands apart even where they can't form a line"
+    with Fs, Disk, FileInfo, FileControl = FakeDisk.new() {
+  other_program = io.open_to_write("ring")
+  if each(true, false) {
+    expect Disk.lock(other_program.handle, 0, 1 << 61, :exclusive) is :done
+  } else {
+    Disk.is_locked.answer_next(:failed(:unsupported))
+  }
+
+  file = io.open_to_write("ring")
+  wait_for_turn(file, :writer)
+  expect other_program.lock(0s, shared: true) fails io.Error { reason: :busy, .. }
+}
+
+test "a command that's kept waiting says so once" with scenarios {
+  with_ring(() => {
+    appends = List.filled_by(60, _ => start_command("append ring signal S1 red"))
+    _ = tasks.sleep(pass / 4)
+    expect run_command("status ring").stderr
+      == "still waiting for an earlier command to finish with ring\n"
+    expect appends.all(append => append.exit_code() == 0)
   })
 }
