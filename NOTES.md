@@ -78,6 +78,8 @@ The owner has accepted these.
   of it, and gives the same warning.
 - The system may fail a read of a whole page, usually eight slots, for one bad sector. `read` can
   only show what the system gives it.
+- A `feed` logs waiting events 64 to a turn. After it has waited for other commands, its next turn
+  is about as long as that wait, up to a second, so that it catches up with a backlog.
 - A command that's suspended, as by Ctrl-Z, holds up later ones if it has its turn or is waiting for
   it. A command says so on standard error once it has waited for 10 s.
 - Commands still exclude one another, but go in no order, if the disk can't lock a file's bytes or

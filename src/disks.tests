@@ -41,7 +41,9 @@ pub SlowDisk is Disk {
 
   fn sync_yielding(self, file: OpenFile, whole: Bool) -> Disk.sync_yielding {
     _ = tasks.sleep(@sync)
-    Disk.sync_yielding(file, whole)
+
+    // The simulated machine adds a delay of its own to a sync that yields.
+    if Disk.sync(file, whole) is :failed(reason) { :failed(reason) } else { :done }
   }
 
   forward open, open_like, open_to_change, open_above, save_target, draft, draft_in_turn, draft_like

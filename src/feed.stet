@@ -3,7 +3,6 @@
 // technician can read and pin while it runs.
 import io
 import streams
-import tasks
 import ./events
 import ./slots { Payload }
 import ./store
@@ -15,10 +14,9 @@ const max_line_bytes = 4096
 // Events that are already waiting share a turn, but not so many that their numbers come late.
 const events_per_turn = 64
 
-// The lock isn't handed out in order, so a feed that never runs dry could keep a pin waiting for
-// good. It rests now and then, for longer than a waiting command takes to try again.
-const work_between_rests = 1s
-const rest = 100ms
+// After a wait for other commands, a turn is longer, so that they can't slow a backlog to a crawl.
+// It's meant to take as long as that wait did, up to this.
+const longest_turn = 1s
 
 pub table LineProblem | message: Str {
   malformed           | "expected [TIME] signal|points NAME STATE"
@@ -28,7 +26,11 @@ pub table LineProblem | message: Str {
 
 pub data BadLine { number: Int, problem: LineProblem }
 
-type Feed { appender: store.Appender, waiting: List<Payload> = [], worked: Duration = 0s }
+type Feed {
+  appender: store.Appender,
+  waiting: List<Payload> = [],
+  turn_size: Int = events_per_turn,
+}
 
 // Stops at a bad line, once the events before it are logged.
 pub fn run(path: Path) {
@@ -47,7 +49,7 @@ pub fn run(path: Path) {
       }
 
       feed.waiting.push(payload else break)
-      if feed.waiting.size == events_per_turn { feed.flush(path) }
+      if feed.waiting.size >= feed.turn_size { feed.flush(path) }
     }
 
     feed.flush(path)
@@ -77,18 +79,27 @@ fn next_event(edit lines: streams.LineReader, edit unread: List<u8>, has_ended: 
 }
 
 fn Feed.flush(edit self, path: Path) {
-  if @waiting.is_empty() { return }
-  @take_turn(path)
-  if @worked >= work_between_rests {
-    _ = tasks.sleep(rest)
-    @worked = 0s
-  }
+  if not @waiting.is_empty() { @take_turn(path) }
 }
 
 fn Feed.take_turn(edit self, path: Path) {
   began = Clock.monotonic()
   numbers = @appender.append(path, @waiting)
-  @worked += Clock.monotonic() - began
+  worked = Clock.monotonic() - began - @appender.waited
+  @turn_size = next_turn_size(numbers.size, worked, @appender.waited)
   @waiting.clear()
   io.write_stdout(numbers.map(number => "{number}\n").join(""))
+}
+
+// Goes by the last turn: how many events it logged, how long that took and how long it had waited.
+fn next_turn_size(logged: Size, worked: Duration, waited: Duration) -> Int {
+  max(events_per_turn, min(waited, longest_turn) * logged / max(worked, 1us))
+}
+
+test next_turn_size {
+  64, 64ms, 0s    => 64
+  64, 64ms, 200ms => 200
+  64, 64ms, 1h    => 1000
+  64, 2s, 1h      => 64
+  0, 0s, 1h       => 64
 }

@@ -187,7 +187,10 @@ spec fn has_synced_every_write() -> Bool {
 
 // Appends events, and holds the lock only while it does. It remembers the ring from one call to the
 // next, and reads the whole file again only if someone else has changed it.
-pub type Appender { known: Remembered? = none }
+pub type Appender {
+  known: Remembered? = none,
+  pub readonly waited: Duration = 0s,  // how long its last call waited for other commands
+}
 
 // The ring as a turn left it, and the identity and time that its file had then.
 data Remembered { state: Ring, stat: io.Stat }
@@ -233,6 +236,7 @@ pub fn Appender.append(edit self, path: Path, payloads: [Payload]) -> List<Numbe
   }
 
   writer.write_end()
+  @waited = writer.waited
   stat = writer.file.stat()
   @known = Remembered { state: take writer.state, stat }
   numbers
@@ -297,7 +301,7 @@ pub fn release(path: Path, name: PinName) {
 }
 
 // One turn at changing the file. It holds the lock until it's dropped.
-type Writer { file: io.File, current: Current, state: Ring }
+type Writer { file: io.File, current: Current, state: Ring, waited: Duration }
   claim @state.slots.size == @current.header.capacity + 1
 
 // Whether the ring goes by the header's pins, and those are on the disk in both copies.
@@ -337,14 +341,16 @@ fn Writer.open(path: Path, take known: Remembered? = none) -> Writer {
   }
 
   file = io.open_to_write(path, create: false)
+  asked = Clock.monotonic()
   turns.wait_for_turn(file, :writer)
+  waited = Clock.monotonic() - asked
   current = read_header(file)
   if take known is some(remembered) and is_unchanged(file, current, remembered) {
-    return Writer { file, current, state: take remembered.state }
+    return Writer { file, current, state: take remembered.state, waited }
   }
 
   (state, ending, _) = scan(file, current.header, _ => false)
-  var writer = Writer { file, current, state }
+  var writer = Writer { file, current, state, waited }
 
   io.sync_parent(path)  // Whoever created the file may have been killed before its name was safe.
   if not current.is_mirrored { writer.write_header(current.header.pins) }

@@ -3,9 +3,9 @@
 //
 // The system hands out that lock in no order, and readers that overlap would keep it for good. So a
 // command first takes a numbered place in a line, and waits for the earlier ones that it can't
-// share with. It holds its place by a second kind of lock, on the byte that stands for
-// it. Those are all shared, so taking one never waits and needs no right to write, and the
-// system drops them when the file is closed, even by a kill.
+// share with. It holds its place by a second kind of lock, on the byte that stands for it. Those
+// are all shared, so taking one never waits and needs no right to write, and the system drops them
+// when the file is closed, even by a kill.
 //
 // The line only decides the order. Two commands that come at once may take the same place, and the
 // file's lock still keeps them apart.
