@@ -8,6 +8,7 @@ import ./slots { Number, Payload, Record, SlotIndex, slot_size }
 import ./turns
 
 const slots_per_read = 512
+const max_slots = 1 << 32  // A slot's index has 32 bits.
 
 pub type Unusable =
   | no_header
@@ -97,6 +98,15 @@ pub fn read(path: Path, is_wanted: fn(Number) -> Bool) -> (Ring, List<Entry>) {
         and every entry in result.1 {
           any index in 0..result.0.slots.size { is_stored(contents, index, entry) }
         }
+    }
+  }
+
+  // Of an unusable file, it gives the wanted events that are whole, in order.
+  claim every contents: List<u8> {
+    if fails SalvagedEvents { entries: salvaged, .. } and io.holds(path.display(), contents) {
+      has_only_whole(contents, salvaged, is_wanted)
+        and (has_failed_a_read() or has_all_whole(contents, max_slots, salvaged, is_wanted))
+        and every i in 1..salvaged.size { salvaged[i - 1].number <= salvaged[i].number }
     }
   }
 
@@ -650,22 +660,88 @@ spec fn agrees(contents: [u8], survey: Survey, found: [(SlotIndex, Entry)]) -> B
   }) and (every (index, entry) in found { is_stored(contents, index, entry) })
 }
 
+// What a slot decodes to, once any of it that's beyond the end of the file is taken to be zeros.
+spec fn record_left_in(contents: [u8], index: Int) -> Record? {
+  at = 2 * header_size + index * slot_size
+  if at + slot_size <= contents.size { return record_in(contents, index) }
+  rest = try contents.slice(at, contents.size)
+  slots.decode(rest + List.filled(slot_size - rest.size, u8(0)), try SlotIndex.of(index))
+}
+
+// Whether each entry is wanted, and has the number and the text of a slot whose checksum is right.
+spec fn has_only_whole(contents: [u8], entries: [Entry], is_wanted: fn(Number) -> Bool) -> Bool {
+  every entry in entries {
+    is_wanted(entry.number) and any index: SlotIndex {
+      record_left_in(contents, index) is some(:event(position, payload))
+        and position.newest == entry.number
+        and payload == entry.payload
+    }
+  }
+}
+
+// Whether the entries have each wanted event that's whole in the first `count` slots.
+spec fn has_all_whole(
+  contents: [u8],
+  count: Int,
+  entries: [Entry],
+  is_wanted: fn(Number) -> Bool,
+) -> Bool {
+  every index in 0..count {
+    if record_in(contents, index) is some(:event(position, payload))
+        and is_wanted(position.newest) {
+      any entry in entries { entry.number == position.newest and entry.payload == payload }
+    }
+  }
+}
+
+spec fn has_failed_a_read() -> Bool { not (io.File.read_at never failed) }
+
 // Returns the wanted events, in order, of a file that can't be used as a ring. It goes by each
 // slot's checksum alone, since the header and the other slots may be wrong.
 fn salvage(file: io.File, is_wanted: fn(Number) -> Bool) -> List<Entry> {
   claim never uses files except [files.read, is_wanted]
+  claim if succeeds {
+    every i in 1..result.size { result[i - 1].number <= result[i].number }
+  }
 
-  slot_count = min((file.size() - slot_offset(0)).ceil_div(slot_size), 1 << 32)
+  claim every contents: List<u8> {
+    if succeeds and io.holds(file.name, contents) {
+      has_only_whole(contents, result, is_wanted)
+        and (has_failed_a_read() or has_all_whole(contents, max_slots, result, is_wanted))
+    }
+  }
+
+  slot_count = min((file.size() - slot_offset(0)).ceil_div(slot_size), max_slots)
   var entries = List<Entry>()
   for first in 0..slot_count by slots_per_read {
+    invariant every contents: List<u8> {
+      if io.holds(file.name, contents) {
+        has_only_whole(contents, entries, is_wanted)
+          and (has_failed_a_read() or has_all_whole(contents, first, entries, is_wanted))
+      }
+    }
+
     count = min(slots_per_read, slot_count - first)
     piece = unless_unreadable(() => file.read_exact(slot_offset(first), count * slot_size))
     for i in 0..count {
+      invariant every contents: List<u8> {
+        if io.holds(file.name, contents) {
+          has_only_whole(contents, entries, is_wanted)
+            and (has_failed_a_read() or has_all_whole(contents, first + i, entries, is_wanted))
+        }
+      }
+
       index = SlotIndex(first + i)
       record = if piece is some(bytes) {
         slots.decode(bytes[i * slot_size..(i + 1) * slot_size], index)
       } else {
         unless_unreadable(() => read_padded_slot(file, index))
+      }
+
+      prove every contents: List<u8> {
+        if io.holds(file.name, contents) and (record is not none or io.File.read_at never failed) {
+          record_left_in(contents, index) == record
+        }
       }
 
       if record is some(:event(position, payload)) and is_wanted(position.newest) {
