@@ -47,13 +47,36 @@ It relies on the disk to honor a sync, and not to spoil one 512-byte sector as i
 Each event costs a sync, and each command but `feed` a pass over the file. With a million events
 (512 MB) in the system's cache, a command took 0.1 to 0.25 s, and reading them all took 140 MB.
 
+## Taking turns
+Commands get the file in the order that they asked for it. Readers share a turn, and a command that
+writes has its own, so it waits only for those that were already under way. Each holds its place by
+a lock that the system drops if it's killed. There's no helper file, so a ring can be copied alone,
+and read where nothing may be written. Log to a local disk on Linux (see NOTES.md).
+
+These were the longest waits over 30 events each from `feed` and `append`, with loops of `status`
+running. The ring had a million events, in the system's cache, and the machine had 4 cores. One
+`status` alone took 0.2 s, and they slow one another once they outnumber the cores. The times for
+`append` and `status` include their own pass over the file. test/busy.py measures them.
+
+| Loops of `status` | An event in a running `feed` | `append` | `status` |
+|-|-|-|-|
+| 1 | 0.13 s | 0.31 s | 0.37 s |
+| 3 | 0.17 s | 0.32 s | 0.46 s |
+| 6 | 0.28 s | 0.49 s | 0.63 s |
+| 24 | 1.1 s | 1.4 s | 2.3 s |
+
+While a `feed` worked through a backlog of 20,000 events among three loops, no `status` took over
+0.51 s.
+
 ## What's proved
 Reading, given that nothing else changes the file meanwhile:
 - The store's read gives just the wanted events that the ring holds, in order of number, each with
   the text of a slot whose checksum is right. It writes nothing.
+- What it salvages from an unusable file is wanted, in order, and from slots whose checksums are
+  right. Unless the disk fails a read, that has every wanted event whose slot is whole and in place.
 - The ring holds every whole event in the file but one in the spare slot, which is never a pinned
   one. The next number is higher than any whole event's, or the end marker's.
-- The pins are those of the header that's in force: the only whole copy, or the later of two.
+- The ring's pins are those of the header that's in force: the only whole copy, or the later of two.
 - The events named as lost are just the missing ones that are pinned, or that come after the last
   one overwritten and no later than the newest known.
 - A slot and a header each decode to what was encoded, and to nothing if the checksum is wrong. No
@@ -82,12 +105,16 @@ these are only tested:
 - Surviving kills, power cuts and failed syncs, and that an acknowledged number isn't used again.
 - That the ring which a feed remembers still matches the file's slots.
 - That the store accepts a valid file, event, pin or release, and that `create` makes a valid file.
-- That no event is listed twice, and that commands which run at once take turns.
+- That an unusable file is salvaged at all, which pins it shows, which events are found when the
+  disk fails a read, and that the commands which write leave it alone.
+- That no event is listed twice.
+- That commands which run at once take turns, in order, and that a killed one holds nobody up.
 - All that the command reads and prints, and its exit codes.
 
 The tests put faults at each file operation of a simulated disk, compare the store with a plain
-list, mix damage with those faults, and kill the built program at random. Checksums are checked on
-every read, and miss about one random change in four billion.
+list, mix damage with those faults, start commands in any mix, and kill the built program at random.
+Sectors that can't be read are only simulated. Checksums are checked on every read, and miss about
+one random change in four billion.
 
 ## What damage can hide
 If the newest event and the end marker are both unreadable, the file may not show how far the log
