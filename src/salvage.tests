@@ -114,6 +114,23 @@ test "a byte too few or too many hides no event" with scenarios {
   })
 }
 
+test "a slot that contradicts the rest is ordinary damage once it's spoiled" with scenarios {
+  with_tool(scene: () => {
+    var bytes = junction()
+    forged = slots.encode(:blank(Position { newest: 31, overwritten: 0, spare: 6 }), 4)
+    bytes[slot_at(4)..slot_at(5)].copy_from(forged)
+    write_file("ring", bytes)
+    stdout = pinned_lines + line_28 + line_30
+    expect run_command("read ring")
+      == salvaged(stdout, "its slots and its pins contradict each other")
+
+    bytes[slot_at(4) + 62] ^= 1
+    write_file("ring", bytes)
+    stderr = "ringlog: the ring is damaged. Unreadable slots: 1. Lost events: 29\n"
+    expect run_command("read ring") == CommandResult { exit_code: 3, stdout, stderr }
+  })
+}
+
 test "a sector that the disk can't read hides only its own event" with scenarios {
   with_tool(bad_sectors: [slot_at(4) / 512], () => {
     write_file("ring", junction())
@@ -171,7 +188,7 @@ fn Sample.number_in(self, index: Int) -> Int? {
 
 type Harm = cut | grow | lose_headers | contradict | bad_sector | bad_header_sector | flip_bit
 
-data Wreck { bytes: List<u8>, bad_sectors: List<Int> = [] }
+data Wreck { bytes: List<u8>, bad_sectors: List<Int> = [], forged: List<u8>? = none }
 
 fn Wreck.flip_bit(edit self, edit rng: random.Rng, from: Int, to: Int) {
   at = from + rng.below(to - from)
@@ -194,6 +211,7 @@ fn Wreck.suffer(edit self, edit rng: random.Rng, harm: Harm, sample: Sample) {
       record =
         slots.encode(:blank(Position { newest: sample.newest + 1, overwritten: 0, spare }), index)
       @bytes[slot_at(index)..slot_at(index + 1)].copy_from(record)
+      @forged = copy record[..]
     }
     :bad_sector => @bad_sectors.push(32 + rng.below(sample.slot_count))
     :bad_header_sector => @bad_sectors.push(rng.below(32))
@@ -217,14 +235,26 @@ fn check_wreck(edit rng: random.Rng, sample: Sample, wreck: Wreck) {
   to = from + rng.below(sample.newest)
   has_header =
     [0, 8192].any(at => at + 8192 <= wreck.bytes.size and wreck.keeps(sample, at, at + 8192))
+  is_unusable = wreck.bytes.size != sample.bytes.size
+    or not has_header
+    or (wreck.forged is some(record) and wreck.bytes.contains(record))
+    or not wreck.bad_sectors.is_empty()
+  reads: List<(Text, Text)> = [
+    ("read ring", lines_for(kept)),
+    ("read ring --from {from} --to {to}", lines_for(kept.filter(number => from <= number <= to))),
+  ]
+  pin_lines: Text = if has_header { "pin a {sample.pinned}\n" } else { "" }
 
   with_tool(wreck.bad_sectors, () => {
     write_file("ring", wreck.bytes)
-    for (command, shown) in [
-      ("read ring", lines_for(kept)),
-      ("read ring --from {from} --to {to}", lines_for(kept.filter(number => from <= number <= to))),
-      ("status ring", if has_header { "pin a {sample.pinned}\n" } else { "" }),
-    ] {
+
+    // A flipped bit may have undone the first harm. The same events have to be shown then too.
+    if not is_unusable {
+      for (command, shown) in reads { expect run_command(command).stdout == shown }
+      return
+    }
+
+    for (command, shown) in reads + [("status ring", pin_lines)] {
       result = run_command(command)
       expect (result.exit_code, result.stdout) == (3, shown)
       expect result.stderr.ends_with(". Events may be missing\n")
