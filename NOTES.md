@@ -1,11 +1,7 @@
 # Notes
 
 ## Open questions
-- **Is the ring always written on Linux, on a local disk?** It's taken to be. Commands line up by
-  locks on bytes of the ring, which Linux keeps apart from the lock on the whole file. A Mac, NFS
-  and SMB don't, so there a command that writes may wait for good. Reading a copy there should work,
-  but hasn't been tried. A helper file would serve them all, but the program would need the right
-  to write beside the ring, and a link or another user could miss the line.
+None.
 
 ## Rules that must always hold
 1. A half-written or damaged event is never shown.
@@ -21,10 +17,17 @@
    headers, contradicts itself, or has a part that the disk fails to read.
 10. No number of readers can keep an event from being logged, and a busy feed can't keep a reader
     out. A killed command leaves nobody waiting.
-11. `read` and `status` show the ring as it stood at one moment.
+11. `read`, `state` and `status` show the ring as it stood at one moment.
+12. `state` never shows a state that a missing event may have changed.
+13. Short of damage, an acknowledged incident reads the same until it's released, through any crash
+    and any amount of logging. Its opening events are pinned like any other.
+14. If an opening event is lost, the others stay pinned, and no older event is shown in its place.
 
 ## Limits
 The owner has accepted these.
+- The ring has to be written on Linux, on a local disk. Commands line up by locks on bytes of the
+  ring, which Linux keeps apart from the lock on the whole file. A Mac, NFS and SMB don't, so there a
+  command that writes may wait for good.
 - Damage can make an acknowledged number be given out again, if no whole slot records it. That takes
   the loss of both the newest event and the end marker. Damage can take both, or a power cut can
   take one after damage has taken the other. With a ring of 4 that has 1 to 3 pinned and has reached
@@ -38,7 +41,8 @@ The owner has accepted these.
   leaves it out and exits with 0.
 - The disk has to have 512-byte sectors. With 4,096-byte ones, a power cut during a write may spoil
   seven other slots, even pinned ones. That would be reported as damage.
-- There are at most 100 pins at once, each of any length, with names of up to 60 bytes.
+- There are 100 places for pins, and an incident takes two. A pin may have any length, and a name of
+  up to 60 bytes.
 - Any one word of up to 200 bytes is taken as a name or a state. Nothing checks that the
   interlocking's changes were safe.
 - A released event's turn goes by its age, so an old one is usually the next to go.
@@ -57,14 +61,28 @@ The owner has accepted these.
   crash, until the next command that writes. Repeat it. Repeating a pin succeeds, unless one of its
   events has been lost, and repeating a release that took effect is refused.
 - Pins may overlap. A name can't be reused for another stretch until it's released.
+- Times are kept to the microsecond. `--since` and `--until` drop anything finer, as `--at` does.
+- `--name` matches both a signal and points of that name.
+- `state` only counts an incident that begins at or before the event that it stops at.
+- A repeated `incident` works out its stretch afresh, so it's refused if its options now match
+  another stretch. Its line, there and in `status`, has the count of opening events that it was made
+  with, even if some have been lost.
+- A lost opening event is damage until its incident is released. `read`, `state` and `status` name
+  the incident, but only give the event's number while they would for some other reason.
+- After that loss, `read --pin`, `state` and a new incident leave out the incident's opening events,
+  but for those that an unbroken run or a whole incident vouches for. `incident` warns of that. They
+  all stay pinned, and plain `read` shows them. An older event of the lost one's equipment can't be
+  told from them, so it's kept too, and counts in `pinned`.
+- An earlier release refuses to write to a ring while it has an incident, as if it had no header. So
+  a `feed` of that release stops, and doesn't overwrite the opening events.
 - `create` never replaces a file that has anything in it. If it's interrupted, it may leave an empty
   one, and a hidden `.saving~` file beside it. The next `create` takes over both. Until a `create`
   has finished, other commands say that the file isn't a ring.
 - `feed` skips blank lines. It stops at a refusal or a bad line, having logged the lines before it.
   A last line with no line break is bad, and so is one of over 4,096 bytes.
-- `read` and `status` never change the file, and report damage to any slot but the spare. Damage
-  there, or to one copy of the header, looks like an interrupted write, and the next write mends it.
-  The other commands carry on past damaged slots without a word.
+- `read`, `state` and `status` never change the file, and report damage to any slot but the spare.
+  Damage there, or to one copy of the header, looks like an interrupted write, and the next write
+  mends it. The other commands carry on past damaged slots without a word.
 - A damaged slot is reused after the blank ones and before any event, but none is while a pinned
   event is lost. The exception is the slot where the end marker seems to belong, which is always
   written.
