@@ -3,6 +3,7 @@
 import io
 import random
 import ./disks { garbling_disk }
+import ./events { Entry }
 import ./pins { Pin, Pins, Stretch }
 import ./slots { Number, Record, SlotIndex }
 import ./store
@@ -12,13 +13,7 @@ with Fs, Disk, FileInfo, FileControl = garbling_disk()
 fn slot_at(index: Int) -> Int { 16384 + index * 512 }
 
 // What the store shows, and the bytes behind it.
-data View {
-  events: List<store.Entry>,
-  lost: List<Stretch>,
-  pins: Pins,
-  spare: Int,
-  bytes: List<u8>,
-}
+data View { events: List<Entry>, lost: List<Stretch>, pins: Pins, spare: Int, bytes: List<u8> }
 
 fn look() -> View {
   (state, events) = store.read("ring", _ => true)
@@ -51,7 +46,7 @@ fn View.records(self, number: Int) -> Bool {
 
 // What the store has promised so far.
 data Promises {
-  events: List<store.Entry> = [],  // acknowledged, and not yet given up
+  events: List<Entry> = [],  // acknowledged, and not yet given up
   newest: Number = 0,
   overwritten: Number = 0,
 }
@@ -101,7 +96,7 @@ fn run_a_command(edit rng: random.Rng, edit promises: Promises, before: View, st
       number = store.append("ring", payload)
       expect number > promises.newest
       promises.newest = number
-      promises.events.push(store.Entry { number, payload })
+      promises.events.push(Entry { number, payload })
     }
   } catch e {
     match e {

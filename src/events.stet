@@ -1,6 +1,6 @@
 // A change that the interlocking made, and the line of text that's logged for it.
 import time
-import ./slots { Payload }
+import ./slots { Number, Payload }
 import ./words
 
 pub type Equipment = signal | points
@@ -32,3 +32,16 @@ pub fn parse(line: [u8], now: Moment) -> Event? {
     state: try Word.of(state),
   }
 }
+
+// An event as the ring has it.
+pub data Entry { number: Number, payload: Payload }
+
+pub fn Entry.time(self) -> Moment? { time.parse(@payload.cut(' ').0) }
+
+// The piece of equipment that changed, as in "signal S12".
+pub fn Entry.subject(self) -> [u8] {
+  (_, some(rest)) = @payload.cut(' ') else return []
+  rest.cut_last(' ').0
+}
+
+pub fn Entry.is_named(self, name: Str) -> Bool { @subject().cut(' ').1 == name.bytes }

@@ -4,8 +4,9 @@ import io
 import printf
 import system
 import time
-import ./events { Equipment, Event, Word }
+import ./events { Entry, Equipment, Event, Word }
 import ./feed
+import ./filters { Filter }
 import ./headers { Capacity }
 import ./pins { Pin, PinName, Pins, Stretch }
 import ./ring { Ring }
@@ -52,15 +53,32 @@ data AppendOptions {
 }
 
 data ReadOptions {
-  from: EventNumber?,  // the first event to print
-  to: EventNumber?,    // the last event to print
-} where (from else 1) <= (to else max_number), "--from is after --to"
+  from: EventNumber?,      // the first event to print
+  to: EventNumber?,        // the last event to print
+  since: time.Timestamp?,  // the earliest time to print, as in 2027-01-06T09:30:00Z
+  until: time.Timestamp?,  // the latest time to print
+  name: Word?,             // print only the events of the equipment with this name
+}
+  where is_in_order(from, to), "--from is after --to",
+    is_in_order(since, until), "--since is after --until"
+
+fn is_in_order<T: Ordered>(low: T?, high: T?) -> Bool {
+  not (low is some(first) and high is some(last) and last < first)
+}
 
 type EventNumber = Int where 1 <= it <= max_number
 
 Command is cli.Cli
 AppendOptions is cli.Cli { at as "--at TIME" }
-ReadOptions is cli.Cli { from as "--from NUMBER", to as "--to NUMBER" }
+
+ReadOptions is cli.Cli {
+  from as "--from NUMBER",
+  to as "--to NUMBER",
+  since as "--since TIME",
+  until as "--until TIME",
+  name as "--name NAME"
+}
+
 CreateOptions is cli.Cli { events as "--events COUNT" }
 
 const exit_refused: u8 = 1
@@ -86,10 +104,11 @@ fn run(command: Command) {
 }
 
 fn print_events(path: Path, options: ReadOptions) {
-  (from, to) = (options.from else 1, options.to else max_number)
+  ReadOptions { from, to, since, until, name } = options
+  filter = Filter { from, to, since: since?.moment(), until: until?.moment(), name }
   (state, entries) = store.read(
     path,
-    number => from <= number <= to,
+    entry => filter.matches(entry),
   ) catch store.SalvagedEvents(salvaged) {
     print_entries(salvaged.entries)
     fail Incomplete { reason: salvaged.reason }
@@ -99,7 +118,7 @@ fn print_events(path: Path, options: ReadOptions) {
   fail_if_damaged(state)
 }
 
-fn print_entries(entries: [store.Entry]) {
+fn print_entries(entries: [Entry]) {
   for entry in entries {
     // The file may have come from someone else.
     Console.print("{entry.number} {printf.replace_control_chars(entry.payload.utf8_lossy())}")

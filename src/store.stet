@@ -1,6 +1,7 @@
 // The ring file: two copies of the header, and then the slots. This is the only module that
 // reads or writes it, and it waits for its turn first.
 import io
+import ./events { Entry }
 import ./headers { Capacity, Current, Header, Side, header_size }
 import ./pins { Pin, PinName, Pins, Stretch }
 import ./ring { Ending, Ring, Slot, Survey }
@@ -63,15 +64,13 @@ pub fn create(path: Path, capacity: Capacity) {
   })
 }
 
-pub data Entry { number: Number, payload: Payload }
-
 // How `read` and `status` fail if the file can't be used as a ring: with what's left of it.
 pub data SalvagedEvents { reason: Unusable, entries: List<Entry> }
 pub data SalvagedPins { reason: Unusable, pins: Pins }
 
 // Returns the ring's state, and the wanted events in order. It changes nothing, even after a crash.
 // They're gathered in memory, so that whoever is slow to take them doesn't hold up the writers.
-pub fn read(path: Path, is_wanted: fn(Number) -> Bool) -> (Ring, List<Entry>) {
+pub fn read(path: Path, is_wanted: fn(Entry) -> Bool) -> (Ring, List<Entry>) {
   claim never uses files except [files.read, turns.wait_for_turn, is_wanted]
   claim before read_header(_) { io.File.lock returned _ }
   claim if succeeds {
@@ -80,9 +79,18 @@ pub fn read(path: Path, is_wanted: fn(Number) -> Bool) -> (Ring, List<Entry>) {
 
   // It gives just the wanted events that the ring holds, in order.
   claim if succeeds {
-    every number: Number {
-      (any entry in result.1 { entry.number == number })
-        == (is_wanted(number) and ring.holds(result.0.slots, number))
+    every entry in result.1 {
+      is_wanted(entry) and ring.holds(result.0.slots, entry.number)
+    }
+  }
+
+  claim every contents: List<u8> {
+    if succeeds and io.holds(path.display(), contents) {
+      every index, slot in result.0.slots {
+        if slot is :event(_) and entry_in(contents, index) is some(entry) and is_wanted(entry) {
+          result.1.has(entry)
+        }
+      }
     }
   }
 
@@ -147,7 +155,7 @@ pub fn status(path: Path) -> Ring {
 }
 
 // To a reader, a part that the disk fails to read is one more kind of damage.
-fn read_ring(file: io.File, is_wanted: fn(Number) -> Bool) -> (Ring, List<(SlotIndex, Entry)>) {
+fn read_ring(file: io.File, is_wanted: fn(Entry) -> Bool) -> (Ring, List<(SlotIndex, Entry)>) {
   (state, _, found) = scan(file, read_header(file).header, is_wanted) catch io.Error(error) {
     if is_disk_fault(error) { fail Unusable.unreadable(error) }
     fail error
@@ -561,10 +569,13 @@ spec fn reached_in(contents: [u8], index: Int) -> Int {
   }
 }
 
+spec fn entry_in(contents: [u8], index: Int) -> Entry? {
+  :event(position, payload) = try record_in(contents, index) else return none
+  Entry { number: position.newest, payload }
+}
+
 spec fn is_stored(contents: [u8], index: Int, entry: Entry) -> Bool {
-  record_in(contents, index) is some(:event(position, payload))
-    and position.newest == entry.number
-    and payload == entry.payload
+  entry_in(contents, index) == entry
 }
 
 spec fn number_of(slot: Slot) -> Int {
@@ -585,17 +596,18 @@ spec fn is_ring_of(contents: [u8], state: Ring) -> Bool {
 fn scan(
   file: io.File,
   header: Header,
-  is_wanted: fn(Number) -> Bool,
+  is_wanted: fn(Entry) -> Bool,
 ) -> (Ring, Ending, List<(SlotIndex, Entry)>) {
   claim never uses files except [files.read, is_wanted]
   claim if succeeds {
     result.0.slots.size == header.capacity + 1 and result.0.pins == header.pins
   }
 
-  claim if succeeds { has_wanted(result.2, result.0.slots, is_wanted) }
+  claim if succeeds { has_only_wanted(result.2, result.0.slots.size, is_wanted) }
   claim every contents: List<u8> {
     if succeeds and io.holds(file.name, contents) {
       is_ring_of(contents, result.0)
+        and has_all_wanted(contents, result.0.slots.size, result.2, is_wanted)
         and every (index, entry) in result.2 { is_stored(contents, index, entry) }
     }
   }
@@ -605,9 +617,11 @@ fn scan(
   var buffer = List.filled(min(slots_per_read, slot_count) * slot_size, u8(0))
   for first in 0..slot_count by slots_per_read {
     invariant survey.slots.size == first
-    invariant has_wanted(found, survey.slots, is_wanted)
+    invariant has_only_wanted(found, first, is_wanted)
     invariant every contents: List<u8> {
-      if io.holds(file.name, contents) { agrees(contents, survey, found) }
+      if io.holds(file.name, contents) {
+        agrees(contents, survey, found) and has_all_wanted(contents, first, found, is_wanted)
+      }
     }
 
     count = min(slots_per_read, slot_count - first)
@@ -615,9 +629,11 @@ fn scan(
     if file.read_at(slot_offset(first), edit piece) < piece.size { fail file.error(:changed) }
     for i in 0..count {
       invariant survey.slots.size == first + i
-      invariant has_wanted(found, survey.slots, is_wanted)
+      invariant has_only_wanted(found, first + i, is_wanted)
       invariant every contents: List<u8> {
-        if io.holds(file.name, contents) { agrees(contents, survey, found) }
+        if io.holds(file.name, contents) {
+          agrees(contents, survey, found) and has_all_wanted(contents, first + i, found, is_wanted)
+        }
       }
 
       index = SlotIndex(first + i)
@@ -626,11 +642,11 @@ fn scan(
         if io.holds(file.name, contents) { record_in(contents, index) == record }
       }
 
-      if record is some(:event(position, payload)) and is_wanted(position.newest) {
-        found.push((index, Entry { number: position.newest, payload }))
-      }
-
       survey.add(record)
+      if take record is some(:event(position, payload)) {
+        entry = Entry { number: position.newest, payload }
+        if is_wanted(entry) { found.push((index, entry)) }
+      }
     }
   }
 
@@ -638,18 +654,27 @@ fn scan(
   (state, ending, found)
 }
 
-// Whether `found` has each wanted event of these slots, and none that isn't wanted.
-spec fn has_wanted(
+// Whether `found` has only wanted events, from the first `count` slots.
+spec fn has_only_wanted(
   found: [(SlotIndex, Entry)],
-  seen: [Slot],
-  is_wanted: fn(Number) -> Bool,
+  count: Int,
+  is_wanted: fn(Entry) -> Bool,
 ) -> Bool {
-  (every (index, entry) in found { index < seen.size and is_wanted(entry.number) })
-    and (every index, slot in seen {
-      if slot is :event(number) and is_wanted(number) {
-        any (at, entry) in found { at == index and entry.number == number }
-      }
-    })
+  every (index, entry) in found { index < count and is_wanted(entry) }
+}
+
+// Whether `found` has each wanted event that's whole in the first `count` slots.
+spec fn has_all_wanted(
+  contents: [u8],
+  count: Int,
+  found: [(SlotIndex, Entry)],
+  is_wanted: fn(Entry) -> Bool,
+) -> Bool {
+  every index in 0..count {
+    if entry_in(contents, index) is some(entry) and is_wanted(entry) {
+      any (at, other) in found { at == index and other == entry }
+    }
+  }
 }
 
 // Whether what the scan has gathered so far is what the file has.
@@ -669,9 +694,9 @@ spec fn record_left_in(contents: [u8], index: Int) -> Record? {
 }
 
 // Whether each entry is wanted, and has the number and the text of a slot whose checksum is right.
-spec fn has_only_whole(contents: [u8], entries: [Entry], is_wanted: fn(Number) -> Bool) -> Bool {
+spec fn has_only_whole(contents: [u8], entries: [Entry], is_wanted: fn(Entry) -> Bool) -> Bool {
   every entry in entries {
-    is_wanted(entry.number) and any index: SlotIndex {
+    is_wanted(entry) and any index: SlotIndex {
       record_left_in(contents, index) is some(:event(position, payload))
         and position.newest == entry.number
         and payload == entry.payload
@@ -684,13 +709,10 @@ spec fn has_all_whole(
   contents: [u8],
   count: Int,
   entries: [Entry],
-  is_wanted: fn(Number) -> Bool,
+  is_wanted: fn(Entry) -> Bool,
 ) -> Bool {
   every index in 0..count {
-    if record_in(contents, index) is some(:event(position, payload))
-        and is_wanted(position.newest) {
-      any entry in entries { entry.number == position.newest and entry.payload == payload }
-    }
+    if entry_in(contents, index) is some(entry) and is_wanted(entry) { entries.has(entry) }
   }
 }
 
@@ -698,7 +720,7 @@ spec fn has_failed_a_read() -> Bool { not (io.File.read_at never failed) }
 
 // Returns the wanted events, in order, of a file that can't be used as a ring. It goes by each
 // slot's checksum alone, since the header and the other slots may be wrong.
-fn salvage(file: io.File, is_wanted: fn(Number) -> Bool) -> List<Entry> {
+fn salvage(file: io.File, is_wanted: fn(Entry) -> Bool) -> List<Entry> {
   claim never uses files except [files.read, is_wanted]
   claim if succeeds {
     every i in 1..result.size { result[i - 1].number <= result[i].number }
@@ -744,8 +766,9 @@ fn salvage(file: io.File, is_wanted: fn(Number) -> Bool) -> List<Entry> {
         }
       }
 
-      if record is some(:event(position, payload)) and is_wanted(position.newest) {
-        entries.push(Entry { number: position.newest, payload })
+      if take record is some(:event(position, payload)) {
+        entry = Entry { number: position.newest, payload }
+        if is_wanted(entry) { entries.push(entry) }
       }
     }
   }

@@ -1,0 +1,78 @@
+// Working an incident, with the real main on a simulated machine.
+import server/scenarios { CommandResult, run_command }
+import ./main
+
+// Event 6 has an earlier time than event 5.
+const log: List<Text> = [
+  "2027-01-06T09:00:00.000Z points P4 normal",
+  "2027-01-06T09:05:00.000Z signal S12 green",
+  "2027-01-06T09:10:00.000Z signal S9 red",
+  "2027-01-06T09:20:00.000Z signal S12 red",
+  "2027-01-06T09:30:00.000Z signal S14 yellow",
+  "2027-01-06T09:29:50.000Z points P7 reverse",
+  "2027-01-06T09:31:00.000Z signal S12 green",
+  "2027-01-06T09:31:00.001Z points P4 reverse",
+  "2027-01-06T09:40:00.000Z signal S12 red",
+  "2027-01-06T09:41:00.000Z points P7 normal",
+  "2027-01-06T09:42:00.000Z signal S14 red",
+  "2027-01-06T09:43:00.000Z signal S12 yellow",
+]
+
+fn succeed(command: Str) { expect run_command(command).exit_code == 0 }
+
+fn feed(lines: [Text]) {
+  expect run_command("feed ring", input: lines.join("\n") + "\n").exit_code == 0
+}
+
+// The scene begins with a ring of 10 that has the log's first 8 events.
+fn with_junction(scene: fn()) {
+  scenarios.run(main.main, autostart: false, () => {
+    succeed("create ring --events 10")
+    feed(log[..8])
+    scene()
+  })
+}
+
+fn shows(numbers: [Int]) -> CommandResult {
+  CommandResult { stdout: numbers.map(number => "{number} {log[number - 1]}\n").join("") }
+}
+
+fn numbers_shown(command: Str) -> List<Int> {
+  result = run_command(command)
+  expect (result.exit_code, result.stderr) == (0, "")
+  result.stdout.lines().filter_map(line => line.cut(' ').0.to_int())
+}
+
+test "read gives the events that meet every option" with scenarios {
+  with_junction(() => {
+    expect run_command("read ring --since 2027-01-06T09:30:00Z") == shows([5, 7, 8])
+    expect run_command("read ring --until 2027-01-06T09:29:50Z --from 3") == shows([3, 4, 6])
+    expect run_command("read ring --name S12 --to 6") == shows([2, 4])
+    expect run_command(
+      "read ring --since 2027-01-06T10:20:00+01:00 --until 2027-01-06T09:31:00Z --name S12"
+    ) == shows([4, 7])
+  })
+}
+
+test "a name matches exactly, for a signal and for points" with scenarios {
+  with_junction(() => {
+    feed(["signal P4 red"])
+    expect numbers_shown("read ring --name P4") == [1, 8, 9]
+    for name in ["S1", "s12", "red", "signal"] {
+      expect run_command("read ring --name {name}") == shows([])
+    }
+  })
+}
+
+test "an event is found by the time that it was given, however fine or far off" with scenarios {
+  at = each("2027-01-06T09:31:00.000123456Z", "0000-01-01T00:00:00Z", "9999-12-31T23:59:59.999999Z")
+  with_junction(() => {
+    succeed("append ring signal S1 red --at {at}")
+    expect numbers_shown("read ring --since {at} --until {at}") == [9]
+  })
+}
+
+test "read refuses times that are malformed or the wrong way round" with scenarios {
+  options = each("--since noon", "--since 2027-01-06T09:30:00Z --until 2027-01-06T10:29:00+01:00")
+  with_junction(() => { expect run_command("read ring {options}").exit_code == 2 })
+}
