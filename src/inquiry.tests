@@ -1,5 +1,5 @@
 // Working an incident, with the real main on a simulated machine.
-import server/scenarios { CommandResult, run_command }
+import server/scenarios { CommandResult, read_file_bytes, run_command, write_file }
 import ./main
 
 // Event 6 has an earlier time than event 5.
@@ -75,4 +75,37 @@ test "an event is found by the time that it was given, however fine or far off" 
 test "read refuses times that are malformed or the wrong way round" with scenarios {
   options = each("--since noon", "--since 2027-01-06T09:30:00Z --until 2027-01-06T10:29:00+01:00")
   with_junction(() => { expect run_command("read ring {options}").exit_code == 2 })
+}
+
+fn refusal(message: Str) -> CommandResult {
+  CommandResult { exit_code: 1, stderr: "ringlog: {message}\n" }
+}
+
+fn ring_bytes() -> List<u8> { read_file_bytes("ring") else panic("there's no ring file") }
+
+fn spoil(number: Int) {
+  var bytes = ring_bytes()
+  at = bytes.find_bytes(log[number - 1]) else panic("the ring doesn't hold that event")
+  bytes[at] ^= 1
+  write_file("ring", bytes)
+}
+
+// The result, with a report of one unreadable slot after it.
+fn damaged(result: CommandResult, lost: Str) -> CommandResult {
+  report = "ringlog: the ring is damaged. Unreadable slots: 1. Lost events: {lost}\n"
+  CommandResult { ..result, exit_code: 3, stderr: result.stderr + report }
+}
+
+test "read can be limited to a pin, and damage outranks an unknown one" with scenarios {
+  with_junction(() => {
+    succeed("pin ring a 3 5")
+    expect run_command("read ring --pin a") == shows([3, 4, 5])
+    expect run_command("read ring --pin a --name S12") == shows([4])
+    unknown = refusal("there's no pin named b")
+    expect run_command("read ring --pin b") == unknown
+
+    spoil(4)
+    expect run_command("read ring --pin a") == damaged(shows([3, 5]), lost: "4")
+    expect run_command("read ring --pin b") == damaged(unknown, lost: "4")
+  })
 }

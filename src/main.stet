@@ -58,6 +58,7 @@ data ReadOptions {
   since: time.Timestamp?,  // the earliest time to print, as in 2027-01-06T09:30:00Z
   until: time.Timestamp?,  // the latest time to print
   name: Word?,             // print only the events of the equipment with this name
+  pin: PinName?,           // print only the events that this pin keeps
 }
   where is_in_order(from, to), "--from is after --to",
     is_in_order(since, until), "--since is after --until"
@@ -76,7 +77,8 @@ ReadOptions is cli.Cli {
   to as "--to NUMBER",
   since as "--since TIME",
   until as "--until TIME",
-  name as "--name NAME"
+  name as "--name NAME",
+  pin as "--pin NAME"
 }
 
 CreateOptions is cli.Cli { events as "--events COUNT" }
@@ -104,18 +106,34 @@ fn run(command: Command) {
 }
 
 fn print_events(path: Path, options: ReadOptions) {
-  ReadOptions { from, to, since, until, name } = options
+  ReadOptions { from, to, since, until, name, .. } = options
   filter = Filter { from, to, since: since?.moment(), until: until?.moment(), name }
   (state, entries) = store.read(
     path,
     entry => filter.matches(entry),
   ) catch store.SalvagedEvents(salvaged) {
-    print_entries(salvaged.entries)
+    print_salvaged(salvaged, options.pin)
     fail Incomplete { reason: salvaged.reason }
   }
 
-  print_entries(entries)
+  if options.pin is some(pin_name) {
+    pin = state.pins.named(pin_name) catch refusal {
+      let_damage_outrank(state, "{refusal}")
+      fail refusal
+    }
+
+    print_entries(entries.filter(entry => pin.stretch.has(entry.number)))
+  } else {
+    print_entries(entries)
+  }
+
   fail_if_damaged(state)
+}
+
+fn print_salvaged(salvaged: store.SalvagedEvents, pin_name: PinName?) {
+  name = pin_name else return print_entries(salvaged.entries)
+  pin = salvaged.pins.named(name) catch _ { return warn("no pin named {name} was found") }
+  print_entries(salvaged.entries.filter(entry => pin.stretch.has(entry.number)))
 }
 
 fn print_entries(entries: [Entry]) {
@@ -164,6 +182,16 @@ fn fail_if_damaged(state: Ring) {
   damage = Damage { slots: state.slots.count(slot => slot is :damaged), lost: state.lost() }
   if damage.slots > 0 or not damage.lost.is_empty() { fail damage }
 }
+
+// In a damaged ring a refusal is still reported, but the damage decides the exit code.
+fn let_damage_outrank(state: Ring, refusal: Str) {
+  fail_if_damaged(state) catch damage {
+    warn(refusal)
+    fail damage
+  }
+}
+
+fn warn(message: Str) { Log.line("ringlog: {system.unquoted_line(message)}") }
 
 fn report(exit_code: u8, message: Str) -> u8 {
   io.report(exit_code, "ringlog: {system.unquoted_line(message)}")

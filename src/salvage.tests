@@ -104,6 +104,22 @@ test "a file that's cut off shows the events before the cut, and its pins" with 
   })
 }
 
+test "read's options still apply, and a pin gives nothing without a header" with scenarios {
+  with_tool(scene: () => {
+    var bytes = junction() + [0]
+    write_file("ring", bytes)
+    reason = "it has 19457 bytes, and should have 19456"
+    expect run_command("read ring --pin inquiry-7") == salvaged(pinned_lines, reason)
+    expect run_command("read ring --name P4 --since 2027-01-06T09:30:04Z")
+      == salvaged(line_28, reason)
+
+    bytes[..16384].fill('x')
+    write_file("ring", bytes)
+    stderr = "ringlog: no pin named inquiry-7 was found\n" + salvaged("", no_header).stderr
+    expect run_command("read ring --pin inquiry-7") == CommandResult { exit_code: 3, stderr }
+  })
+}
+
 // The byte that's cut is only padding, so the checksum still vouches for event 30.
 test "a byte too few or too many hides no event" with scenarios {
   with_tool(scene: () => {

@@ -65,7 +65,7 @@ pub fn create(path: Path, capacity: Capacity) {
 }
 
 // How `read` and `status` fail if the file can't be used as a ring: with what's left of it.
-pub data SalvagedEvents { reason: Unusable, entries: List<Entry> }
+pub data SalvagedEvents { reason: Unusable, entries: List<Entry>, pins: Pins }
 pub data SalvagedPins { reason: Unusable, pins: Pins }
 
 // Returns the ring's state, and the wanted events in order. It changes nothing, even after a crash.
@@ -121,7 +121,7 @@ pub fn read(path: Path, is_wanted: fn(Entry) -> Bool) -> (Ring, List<Entry>) {
   file = io.open(path)
   turns.wait_for_turn(file, :reader)
   (state, found) = read_ring(file, is_wanted) catch Unusable(reason) {
-    fail SalvagedEvents { reason, entries: salvage(file, is_wanted) }
+    fail SalvagedEvents { reason, entries: salvage(file, is_wanted), pins: salvage_pins(file) }
   }
 
   entries = held_in_order(found, state.slots)
@@ -146,9 +146,7 @@ pub fn status(path: Path) -> Ring {
   file = io.open(path)
   turns.wait_for_turn(file, :reader)
   (state, _) = read_ring(file, _ => false) catch Unusable(reason) {
-    first = unless_unreadable(() => read_copy(file, :first))
-    second = unless_unreadable(() => read_copy(file, :second))
-    fail SalvagedPins { reason, pins: headers.current(first, second)?.header.pins else Pins() }
+    fail SalvagedPins { reason, pins: salvage_pins(file) }
   }
 
   state
@@ -775,6 +773,13 @@ fn salvage(file: io.File, is_wanted: fn(Entry) -> Bool) -> List<Entry> {
 
   entries.sort_by_int(entry => entry.number)
   entries
+}
+
+// Returns no pins if neither copy of the header is whole.
+fn salvage_pins(file: io.File) -> Pins {
+  first = unless_unreadable(() => read_copy(file, :first))
+  second = unless_unreadable(() => read_copy(file, :second))
+  headers.current(first, second)?.header.pins else Pins()
 }
 
 // A slot ends in zeros, so its event is still whole if the file has been cut off among those.
