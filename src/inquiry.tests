@@ -109,3 +109,56 @@ test "read can be limited to a pin, and damage outranks an unknown one" with sce
     expect run_command("read ring --pin b") == damaged(unknown, lost: "4")
   })
 }
+
+test "state stops at the last event that matches, and counts all before it" with scenarios {
+  with_junction(() => {
+    expect run_command("state ring") == shows([7, 5, 3, 8, 6])
+    expect run_command("state ring --to 99") == shows([7, 5, 3, 8, 6])
+    expect run_command("state ring --until 2027-01-06T09:29:50Z") == shows([4, 5, 3, 1, 6])
+    expect run_command("state ring --until 2027-01-06T09:29:50Z --to 5") == shows([4, 3, 1])
+    expect run_command("state ring --until 2027-01-06T08:00:00Z") == refusal(no_match)
+
+    succeed("create empty --events 1")
+    expect run_command("state empty") == refusal(no_match)
+  })
+}
+
+const no_match = "no event in the ring matches"
+
+fn unknown_after(number: Int) -> CommandResult {
+  refusal("the state isn't known, since the event after {number} is overwritten or lost")
+}
+
+test "state lists signals and then points, each by the bytes of its name" with scenarios {
+  with_junction(() => {
+    feed(["signal Ä red", "signal a red", "points S9 normal", "signal S1! red", "signal S1 red"])
+    expect numbers_shown("state ring") == [13, 12, 7, 5, 10, 9, 8, 6, 11]
+    feed(["signal S9 red"])
+    expect numbers_shown("state ring") == [13, 12, 7, 5, 14, 10, 9, 8, 6, 11]
+  })
+}
+
+test "state doesn't look past an overwritten event, before it or after it" with scenarios {
+  with_junction(() => {
+    succeed("pin ring a 1 1")
+    feed(log[8..11])
+    expect run_command("state ring --to 4") == shows([4, 3])
+    expect run_command("state ring --to 1") == shows([1])
+    expect run_command("state ring --to 2") == unknown_after(1)
+    expect run_command("state ring --until 2027-01-06T09:01:00Z") == unknown_after(1)
+  })
+}
+
+test "state doesn't look past a lost event, and damage outranks its refusal" with scenarios {
+  with_junction(() => {
+    whole = ring_bytes()
+    spoil(4)
+    expect run_command("state ring --to 6") == damaged(shows([5, 6]), lost: "4")
+    expect run_command("state ring --to 3") == damaged(shows([2, 3, 1]), lost: "4")
+    expect run_command("state ring --to 4") == damaged(unknown_after(3), lost: "4")
+
+    write_file("ring", whole)
+    spoil(8)
+    expect run_command("state ring") == damaged(unknown_after(7), lost: "8")
+  })
+}

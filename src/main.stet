@@ -8,6 +8,7 @@ import ./events { Entry, Equipment, Event, Word }
 import ./feed
 import ./filters { Filter }
 import ./headers { Capacity }
+import ./inquiry
 import ./pins { Pin, PinName, Pins, Stretch }
 import ./ring { Ring }
 import ./slots { max_number }
@@ -38,7 +39,8 @@ type Command =
   | append(file: cli.File, equipment: Equipment, name: Word, state: Word, AppendOptions)
   // log each line of standard input, as [TIME] EQUIPMENT NAME STATE, and print its number
   | feed(file: cli.File)
-  | read(file: cli.File, ReadOptions)  // print events, oldest first
+  | read(file: cli.File, ReadOptions)    // print events, oldest first
+  | state(file: cli.File, StateOptions)  // print each signal's and points' latest event
   // keep the events from FIRST to LAST until the pin is released
   | pin(file: cli.File, name: PinName, first: EventNumber, last: EventNumber)
   | release(file: cli.File, name: PinName)  // remove a pin
@@ -63,6 +65,11 @@ data ReadOptions {
   where is_in_order(from, to), "--from is after --to",
     is_in_order(since, until), "--since is after --until"
 
+data StateOptions {
+  to: EventNumber?,        // the last event to count
+  until: time.Timestamp?,  // stop at the last event whose time is no later than this
+}
+
 fn is_in_order<T: Ordered>(low: T?, high: T?) -> Bool {
   not (low is some(first) and high is some(last) and last < first)
 }
@@ -81,6 +88,7 @@ ReadOptions is cli.Cli {
   pin as "--pin NAME"
 }
 
+StateOptions is cli.Cli { to as "--to NUMBER", until as "--until TIME" }
 CreateOptions is cli.Cli { events as "--events COUNT" }
 
 const exit_refused: u8 = 1
@@ -96,6 +104,7 @@ fn run(command: Command) {
     }
     :feed(file) => feed.run(file.path())
     :read(file, options) => print_events(file.path(), options)
+    :state(file, options) => print_state(file.path(), options)
     :pin(file, name, first, last) => {
       if first > last { fail cli.invalid("ringlog", "FIRST is after LAST") }
       store.pin(file.path(), Pin { name, stretch: Stretch { first, last } })
@@ -134,6 +143,25 @@ fn print_salvaged(salvaged: store.SalvagedEvents, pin_name: PinName?) {
   name = pin_name else return print_entries(salvaged.entries)
   pin = salvaged.pins.named(name) catch _ { return warn("no pin named {name} was found") }
   print_entries(salvaged.entries.filter(entry => pin.stretch.has(entry.number)))
+}
+
+fn print_state(path: Path, options: StateOptions) {
+  to = options.to else max_number
+  (state, entries) = store.read(
+    path,
+    entry => entry.number <= to,
+  ) catch store.SalvagedEvents(salvaged) {
+    fail salvaged.reason
+  }
+
+  filter = Filter { to, until: options.until?.moment() }
+  shown = inquiry.state_of(state, entries, filter) catch refusal {
+    let_damage_outrank(state, "{refusal}")
+    fail refusal
+  }
+
+  print_entries(shown)
+  fail_if_damaged(state)
 }
 
 fn print_entries(entries: [Entry]) {
@@ -203,6 +231,7 @@ fn main() -> u8 {
     return match e {
       ring.Refusal(reason) => report(exit_refused, "{reason}")
       pins.PinRefusal(reason) => report(exit_refused, "{reason}")
+      inquiry.Refusal(reason) => report(exit_refused, "{reason}")
       store.NotHeld(refusal) =>
         report(exit_refused, "nothing was pinned, since the ring doesn't hold {refusal.missing}")
       feed.BadLine(line) => report(exit_failed, "line {line.number}: {line.problem.message}")

@@ -276,6 +276,9 @@ fn check_wreck(edit rng: random.Rng, sample: Sample, wreck: Wreck) {
       expect result.stderr.ends_with(". Events may be missing\n")
     }
 
+    state = run_command("state ring")
+    expect (state.exit_code, state.stdout) == (3, "")
+
     for command in ["append ring signal S1 red", "feed ring", "pin ring b 1 1", "release ring a"] {
       result = run_command(command, input: "signal S1 red\n")
       exit_code = if result.stderr == "ringlog: {disk_error}\n" { 2 } else { 3 }
