@@ -7,20 +7,28 @@
 //       12     4  the generation, which tells the later copy, and wraps around
 //       16     4  how many events the ring holds
 //       20     4  how many pins there are
-//       24        80 bytes for each pin, and then zeros
+//       24        the pins, in places of 80 bytes, and then zeros
 //
-// A pin has its first and last numbers in 8 bytes each, the size of its name in 4, and the name.
+// A pin has its first and last numbers in 8 bytes each, the size of its name in 2, its kind in 2,
+// and the name. The kind is 0, or 1 for an incident, which has its opening in the next place: where
+// that starts, its count and its sum, in 8 bytes each.
+//
+// Earlier releases took the size and the kind as one number. So they refuse a header that has an
+// incident, whose opening events they would overwrite.
 must only panic explicitly
 
 import crc
-import ./pins { Pin, PinName, Pins, Stretch }
+import ./pins { Opening, Pin, PinName, Pins, Stretch }
 import ./slots { Number }
 
 pub const header_size = 8192
 const signature = "RINGLOG1"
 const pins_offset = 24
-const pin_size = 80
+const place_size = 80
 const name_offset = 20
+
+const plain_kind = 0
+const incident_kind = 1
 
 // There's one more slot than the ring holds events, and each slot's index has to fit in 32 bits.
 pub type Capacity = Int where 1 <= it <= 0xffff_ffff
@@ -83,7 +91,9 @@ spec fn spells(bytes: [u8], header: Header) -> Bool {
     and bytes[..8] == signature.bytes
     and bytes.load_le32(8) == crc.crc32c(0, bytes[12..])
     and spells_counts(bytes, header)
-    and every i, pin in header.pins.all { spells_pin(bytes, pins_offset + i * pin_size, pin) }
+    and every i, pin in header.pins.all {
+      spells_pin(bytes, offset_after(header.pins.all[..i]), pin)
+    }
 }
 
 spec fn spells_counts(bytes: [u8], header: Header) -> Bool {
@@ -94,12 +104,22 @@ spec fn spells_counts(bytes: [u8], header: Header) -> Bool {
 }
 
 spec fn spells_pin(bytes: [u8], at: Int, pin: Pin) -> Bool {
-  0 <= at <= bytes.size - pin_size
+  0 <= at <= bytes.size - 2 * place_size
     and bytes.load_le64(at) == pin.stretch.first
     and bytes.load_le64(at + 8) == pin.stretch.last
-    and bytes.load_le32(at + 16) == pin.name.size
+    and bytes.load_le16(at + 16) == pin.name.size
     and bytes[at + name_offset..at + name_offset + pin.name.size] == pin.name.bytes
+    and if pin.opening is some(opening) {
+      bytes.load_le16(at + 18) == incident_kind
+        and bytes.load_le64(at + place_size) == opening.from
+        and bytes.load_le64(at + place_size + 8) == opening.count
+        and bytes.load_le64(at + place_size + 16) == opening.sum
+    } else {
+      bytes.load_le16(at + 18) == plain_kind
+    }
 }
+
+fn offset_after(earlier: [Pin]) -> Int { pins_offset + pins.places(earlier) * place_size }
 
 pub fn encode(header: Header) -> [u8; header_size] {
   claim spells(result, header)
@@ -113,14 +133,20 @@ pub fn encode(header: Header) -> [u8; header_size] {
   for i, pin in header.pins.all {
     invariant bytes[..8] == signature.bytes and spells_counts(bytes, header)
     invariant every j in 0..i {
-      spells_pin(bytes, pins_offset + j * pin_size, header.pins.all[j])
+      spells_pin(bytes, offset_after(header.pins.all[..j]), header.pins.all[j])
     }
 
-    at = pins_offset + i * pin_size
+    at = offset_after(header.pins.all[..i])
     bytes.store_le64(at, u64(pin.stretch.first))
     bytes.store_le64(at + 8, u64(pin.stretch.last))
-    bytes.store_le32(at + 16, u32(pin.name.size))
+    bytes.store_le16(at + 16, u16(pin.name.size))
     bytes[at + name_offset..at + name_offset + pin.name.size].copy_from(pin.name)
+    bytes.store_le16(at + 18, if pin.opening is none { plain_kind } else { incident_kind })
+    if pin.opening is some(opening) {
+      bytes.store_le64(at + place_size, u64(opening.from))
+      bytes.store_le64(at + place_size + 8, u64(opening.count))
+      bytes.store_le64(at + place_size + 16, opening.sum)
+    }
   }
 
   bytes.store_le32(8, crc.crc32c(0, bytes[12..]))
@@ -147,8 +173,9 @@ pub fn decode(bytes: [u8]) -> Header? {
       if spells(bytes, header) { all.all == header.pins.all[..i] }
     }
 
-    at = pins_offset + i * pin_size
-    all.add(try decode_pin(try bytes.slice(at, at + pin_size))) catch _ { return none }
+    // The header has room to look at a second place, even after the last.
+    at = offset_after(all.all)
+    all.add(try decode_pin(try bytes.slice(at, at + 2 * place_size))) catch _ { return none }
   }
 
   capacity = try Capacity.of(bytes.load_le32(16))
@@ -163,6 +190,16 @@ fn decode_pin(bytes: [u8]) -> Pin? {
   first = try Number.of(try bytes.le64(0))
   last = try Number.of(try bytes.le64(8))
   if not 1 <= first <= last { return none }
-  name = try bytes.slice(name_offset, name_offset + Int(try bytes.le32(16)))
-  Pin { name: try PinName.of(try name.utf8()), stretch: Stretch { first, last } }
+  name = try bytes.slice(name_offset, name_offset + Int(try bytes.le16(16)))
+  opening: Opening? = match try bytes.le16(18) {
+    headers.plain_kind => none
+    headers.incident_kind => Opening {
+      from: try Number.of(try bytes.le64(place_size)),
+      count: try Number.of(try bytes.le64(place_size + 8)),
+      sum: try bytes.le64(place_size + 16),
+    }
+    else => return none
+  }
+
+  Pin { name: try PinName.of(try name.utf8()), stretch: Stretch { first, last }, opening }
 }

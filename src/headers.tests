@@ -18,6 +18,37 @@ test "the layout, worked by hand" {
   expect bytes[46..].all(byte => byte == 0)
 }
 
+fn incident(name: PinName) -> Pin {
+  Pin {
+    name,
+    stretch: Stretch { first: 5, last: 7 },
+    opening: Opening { from: 1, count: 3, sum: 8 },
+  }
+}
+
+test "an incident's layout, worked by hand" {
+  var written = header(5, [])
+  written.pins.add(incident("hi"))
+  written.pins.add(Pin { name: "a", stretch: Stretch { first: 2, last: 2 } })
+  bytes = encode(written)
+  expect codec.hex(bytes[20..24]) == "02000000"
+  expect codec.hex(bytes[24..46])
+    == "0500000000000000" + "0700000000000000" + "0200" + "0100" + "6869"
+  expect codec.hex(bytes[104..128]) == "0100000000000000" + "0300000000000000" + "0800000000000000"
+  expect codec.hex(bytes[184..205]) == "0200000000000000" + "0200000000000000" + "01000000" + "61"
+}
+
+test "any mix of incidents and pins that fills the places reads back" {
+  incidents = each(1, 49, 50)
+  var written = header(1, [])
+  for i in 0..pins.max_pins - incidents {
+    pin = incident(PinName(i.zero_pad(pins.max_name_bytes)))
+    written.pins.add(if i < incidents { pin } else { Pin { ..pin, opening: none } })
+  }
+
+  expect decode(encode(written)) == written
+}
+
 test "a header reads back as it was written" (
   generation: u32,
   capacity: Capacity,
@@ -50,7 +81,8 @@ test "a change to any byte is noticed" {
 
 test "an impossible field is noticed, even under a right checksum" {
   var bytes = encode(header(5, ["hi"]))
-  (at, byte) = each((16, 0), (23, 0xff), (24, 0), (24, 4), (39, 0xff), (40, 61), (44, 0x20))
+  (at, byte) =
+    each((16, 0), (23, 0xff), (24, 0), (24, 4), (39, 0xff), (40, 61), (42, 2), (44, 0x20))
   bytes[at] = u8(byte)
   bytes.store_le32(8, crc.crc32c(0, bytes[12..]))
   expect decode(bytes) is none
@@ -58,7 +90,7 @@ test "an impossible field is noticed, even under a right checksum" {
 
 test "two pins of one name are noticed, even under a right checksum" {
   var bytes = encode(header(5, ["a", "b"]))
-  bytes[pins_offset + pin_size + name_offset] = 'a'
+  bytes[pins_offset + place_size + name_offset] = 'a'
   bytes.store_le32(8, crc.crc32c(0, bytes[12..]))
   expect decode(bytes) is none
 }

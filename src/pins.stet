@@ -1,8 +1,9 @@
-// The pins of one ring. Each protects a stretch of events, under the name of an incident.
+// The pins of one ring. Each protects a stretch of events, under a name.
 import ./slots { Number }
 import ./words
 
-// The pins are kept in the ring file, whose size is fixed, so there has to be a limit.
+// The pins are kept in the ring file, whose size is fixed, so there has to be a limit. An
+// incident counts as two.
 pub const max_pins = 100
 pub const max_name_bytes = 60
 
@@ -20,21 +21,32 @@ pub Stretch is Shown {
 
 pub fn Stretch.has(self, number: Int) -> Bool { @first <= number <= @last }
 
-pub data Pin { name: PinName, stretch: Stretch }
+// An incident's opening events are too many to list in the header, so it has how to find them: each
+// is a piece of equipment's latest event from `from` up to the stretch. Their count and the sum of
+// their numbers show whether they're all still there (see openings.stet).
+pub data Opening { from: Number, count: Number, sum: u64 }
 
-pub type PinRefusal = name_taken(Pin) | too_many | unknown(PinName)
+// A pin that has an opening is an incident.
+pub data Pin { name: PinName, stretch: Stretch, opening: Opening? = none }
+
+// How many of the header's places these pins take.
+pub fn places(all: [Pin]) -> Int { all.size + all.count(pin => pin.opening is not none) }
+
+pub type PinRefusal = name_taken(Pin) | too_many | no_room | unknown(PinName)
 
 pub PinRefusal is Shown {
   fn text(self) -> Text {
     match self {
       :name_taken(pin) => "there's already a pin named {pin.name}, on {pin.stretch}"
       :too_many => "there are already {max_pins} pins, which is all that a ring has room for"
+      :no_room =>
+        "there's no room: a ring has {max_pins} places for pins, and an incident takes two"
       :unknown(name) => "there's no pin named {name}"
     }
   }
 }
 
-pub type Pins { pub readonly all: List<Pin> = [] } where all.size <= max_pins
+pub type Pins { pub readonly all: List<Pin> = [] } where places(all) <= max_pins
   // No two pins share a name.
   claim every i in 0..@all.size {
     every j in 0..i { @all[j].name != @all[i].name }
@@ -63,7 +75,8 @@ pub fn Pins.add(edit self, pin: Pin) fails PinRefusal {
   claim @all == old @all or @all == old @all + [pin]
 
   // A new name is always taken in, if there's room.
-  claim if old @all.size < max_pins and every other in old @all { other.name != pin.name } {
+  claim if places(old @all) + places([pin]) <= max_pins
+      and every other in old @all { other.name != pin.name } {
     succeeds and @all == old @all + [pin]
   }
 
@@ -73,6 +86,7 @@ pub fn Pins.add(edit self, pin: Pin) fails PinRefusal {
   }
 
   if @all.size == max_pins { fail :too_many }
+  if places(@all) + places([pin]) > max_pins { fail :no_room }
   @all.push(pin)
 }
 

@@ -34,3 +34,19 @@ test "a full set of pins takes a repeat, and a new pin only after a release" {
   pins.release("p7")
   expect pins.add(pin("more", 1, 1)) succeeds
 }
+
+fn incident(name: PinName) -> Pin {
+  Pin { ..pin(name, 1, 1), opening: Opening { from: 1, count: 0, sum: 0 } }
+}
+
+test "an incident takes two places, and can't share a name with a plain pin" {
+  var pins = Pins()
+  for n in 1..=99 { pins.add(pin("p{n}", n, n)) }
+  expect pins.add(incident("a")) fails :no_room
+
+  pins.release("p7")
+  expect pins.add(incident("p1")) fails :name_taken(_)
+  pins.add(incident("a"))
+  expect pins.add(pin("a", 1, 1)) fails :name_taken(_)
+  expect pins.add(pin("more", 1, 1)) fails :no_room
+}
