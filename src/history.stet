@@ -16,6 +16,10 @@ pub fn History.add(edit self, entry: Entry) {
   @by_subject.get_or_insert(entry.subject(), []).push(entry.number)
 }
 
+pub fn History.remove(edit self, number: Number) {
+  for _, edit numbers in @by_subject { numbers.retain(other => other != number) }
+}
+
 // Returns each piece of equipment's latest event in `from..end`.
 pub fn History.latest(self, from: Int, end: Int) -> List<Number> {
   var found = List<Number>()

@@ -1,7 +1,10 @@
-// Works out how the signals and points stood at an event. It uses no ports.
+// Works out how the signals and points stood at an event, for `state` and for incidents. It uses no
+// ports.
 import ./events { Entry }
 import ./filters { Filter }
 import ./history { History }
+import ./openings
+import ./pins { Pin, PinName, Stretch }
 import ./ring { Ring }
 import ./slots { Number }
 
@@ -27,10 +30,46 @@ pub fn state_of(state: Ring, entries: [Entry], filter: Filter) -> List<Entry> fa
     fail :next_is_missing(last)
   }
 
-  latest = Set.of(History.of(entries).latest(run_start(state, last), last + 1))
+  latest = Set.of(History.of(entries).latest(known_from(state, last), last + 1))
   var shown = entries.filter(entry => latest.has(entry.number))
   shown.sort_by(entry => (entry.subject().starts_with("points "), entry.subject()))
   shown
+}
+
+// Returns the incident whose stretch the filter finds. `entries` is as for `state_of`.
+pub fn incident(state: Ring, entries: [Entry], name: PinName, filter: Filter) -> Pin fails Refusal {
+  first = entries.first_where(entry => filter.matches(entry))?.number else fail :no_match
+  last = entries.last_where(entry => filter.matches(entry))?.number else fail :no_match
+  stretch = Stretch { first, last }
+
+  // A repeat is the incident as it was made, though less of the log may be left by now.
+  for pin in state.pins.all {
+    if pin.name == name and pin.stretch == stretch and pin.opening is not none { return pin }
+  }
+
+  from = known_from(state, first)
+  Pin { name, stretch, opening: openings.summary(from, History.of(entries).latest(from, first)) }
+}
+
+// Returns those of the entries that the pin keeps.
+pub fn kept_by(state: Ring, pin: Pin, take entries: List<Entry>) -> List<Entry> {
+  opening = Set.of(state.openings.of_pin(pin))
+  entries.retain(entry => pin.stretch.has(entry.number) or opening.has(entry.number))
+  entries
+}
+
+// How far to look back from an event. From there on, no piece of equipment's latest event is
+// missing: the log is unbroken, or an incident has kept what mattered of it.
+fn known_from(state: Ring, number: Number) -> Number {
+  start = run_start(state, number)
+  var from = start
+  for pin in state.pins.all {
+    if pin.opening is some(opening) and start <= pin.stretch.first <= number {
+      from = min(from, opening.from)
+    }
+  }
+
+  from
 }
 
 // The first of the unbroken run of events that leads up to this one.

@@ -162,3 +162,89 @@ test "state doesn't look past a lost event, and damage outranks its refusal" wit
     expect run_command("state ring") == damaged(unknown_after(7), lost: "8")
   })
 }
+
+const inquiry_7 =
+  "incident ring inquiry-7 --since 2027-01-06T09:30:00Z --until 2027-01-06T09:31:00Z"
+
+fn says(line: Str) -> CommandResult { CommandResult { stdout: "{line}\n" } }
+fn lap_the_ring() { feed(List.filled(25, Text("signal S12 red"))) }
+
+test "an incident keeps its stretch and the state that it began in" with scenarios {
+  with_junction(() => {
+    expect run_command(inquiry_7) == says("pin inquiry-7 5-7 opening 3")
+    feed(log[8..])
+    expect run_command("read ring --pin inquiry-7") == shows([1, 3, 4, 5, 6, 7])
+    expect run_command("state ring --until 2027-01-06T09:30:30Z") == shows([4, 5, 3, 1, 6])
+    expect run_command("state ring") == shows([12, 11, 10])
+    expect run_command("state ring --to 4") == shows([4, 3])
+    expect run_command("read ring --pin inquiry-7 --name S12") == shows([4, 7])
+
+    succeed("pin ring a 4 5")
+    expect run_command("status ring")
+      == says("capacity 10\nevents 10\nnext 13\npinned 6\npin inquiry-7 5-7 opening 3\npin a 4-5")
+  })
+}
+
+test "an incident takes over another's opening events, and a release frees the rest"
+    with scenarios {
+  with_junction(() => {
+    succeed(inquiry_7)
+    lap_the_ring()
+    expect run_command("incident ring b --from 7 --to 7") == says("pin b 7 opening 5")
+    succeed("release ring inquiry-7")
+    lap_the_ring()
+    expect run_command("read ring --pin b") == shows([1, 3, 4, 5, 6, 7])
+
+    succeed("release ring b")
+    lap_the_ring()
+    expect run_command("read ring --to 8") == shows([])
+  })
+}
+
+test "an incident warns if the event before it is gone, and looks no further" with scenarios {
+  with_junction(() => {
+    expect run_command("incident ring a --to 1") == says("pin a 1 opening 0")
+    feed(log[8..11])
+    stderr = "ringlog: earlier events are gone, so the state before event 3 isn't known\n"
+    expect run_command("incident ring b --from 2 --to 4")
+      == CommandResult { ..says("pin b 3-4 opening 0"), stderr }
+    expect run_command("read ring --pin b") == shows([3, 4])
+  })
+}
+
+test "an incident that's repeated or refused changes nothing" with scenarios {
+  with_junction(() => {
+    succeed(inquiry_7)
+    succeed("pin ring plain 5 7")
+    feed(log[8..])
+    before = ring_bytes()
+    expect run_command(inquiry_7) == says("pin inquiry-7 5-7 opening 3")
+
+    taken = refusal("there's already a pin named inquiry-7, on 5-7")
+    expect run_command("incident ring inquiry-7 --from 5 --to 6") == taken
+    expect run_command("pin ring inquiry-7 5 7") == taken
+    expect run_command("incident ring plain --from 5 --to 7")
+      == refusal("there's already a pin named plain, on 5-7")
+    expect run_command("incident ring b --from 13") == refusal(no_match)
+    expect run_command("incident ring b --from 7")
+      == refusal("nothing was pinned, since the ring doesn't hold 8")
+    for options in [
+      "",
+      "--from 6 --to 5",
+      "--since 2028-01-01T00:00:00Z --until 2027-01-01T00:00:00Z",
+    ] {
+      expect run_command("incident ring b {options}").exit_code == 2
+    }
+
+    expect ring_bytes() == before
+  })
+}
+
+test "opening events can fill the ring" with scenarios {
+  with_junction(() => {
+    feed(List.filled_by(10, i => "signal T{i} red"))
+    expect run_command("incident ring a --from 18") == says("pin a 18 opening 9")
+    expect run_command("append ring signal S1 red")
+      == refusal("the ring is full: every event in it is pinned. Release a pin to make room")
+  })
+}

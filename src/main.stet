@@ -43,6 +43,8 @@ type Command =
   | state(file: cli.File, StateOptions)  // print each signal's and points' latest event
   // keep the events from FIRST to LAST until the pin is released
   | pin(file: cli.File, name: PinName, first: EventNumber, last: EventNumber)
+  // pin the stretch that the options find, and the state that it began in
+  | incident(file: cli.File, name: PinName, IncidentOptions)
   | release(file: cli.File, name: PinName)  // remove a pin
   | status(file: cli.File)                  // show what the ring holds, and its pins
 
@@ -70,6 +72,17 @@ data StateOptions {
   until: time.Timestamp?,  // stop at the last event whose time is no later than this
 }
 
+data IncidentOptions {
+  from: EventNumber?,      // the first event to look at
+  to: EventNumber?,        // the last event to look at
+  since: time.Timestamp?,  // when it began, as in 2027-01-06T09:30:00Z
+  until: time.Timestamp?,  // when it ended
+}
+  where (from else to) is not none or (since else until) is not none,
+    "give --since, --until, --from or --to",
+    is_in_order(from, to), "--from is after --to",
+    is_in_order(since, until), "--since is after --until"
+
 fn is_in_order<T: Ordered>(low: T?, high: T?) -> Bool {
   not (low is some(first) and high is some(last) and last < first)
 }
@@ -89,6 +102,11 @@ ReadOptions is cli.Cli {
 }
 
 StateOptions is cli.Cli { to as "--to NUMBER", until as "--until TIME" }
+
+IncidentOptions is cli.Cli {
+  from as "--from NUMBER", to as "--to NUMBER", since as "--since TIME", until as "--until TIME"
+}
+
 CreateOptions is cli.Cli { events as "--events COUNT" }
 
 const exit_refused: u8 = 1
@@ -109,6 +127,7 @@ fn run(command: Command) {
       if first > last { fail cli.invalid("ringlog", "FIRST is after LAST") }
       store.pin(file.path(), Pin { name, stretch: Stretch { first, last } })
     }
+    :incident(file, name, options) => make_incident(file.path(), name, options)
     :release(file, name) => store.release(file.path(), name)
     :status(file) => print_status(file.path())
   }
@@ -131,7 +150,7 @@ fn print_events(path: Path, options: ReadOptions) {
       fail refusal
     }
 
-    print_entries(entries.filter(entry => pin.stretch.has(entry.number)))
+    print_entries(inquiry.kept_by(state, pin, entries))
   } else {
     print_entries(entries)
   }
@@ -164,6 +183,18 @@ fn print_state(path: Path, options: StateOptions) {
   fail_if_damaged(state)
 }
 
+fn make_incident(path: Path, name: PinName, options: IncidentOptions) {
+  IncidentOptions { from, to, since, until } = options
+  filter = Filter { from, to, since: since?.moment(), until: until?.moment() }
+  (pin, state) = store.incident(path, name, filter)
+  Console.print("pin {pin}")
+
+  first = pin.stretch.first
+  if first > 1 and not state.slots.has(:event(first - 1)) {
+    warn("earlier events are gone, so the state before event {first} isn't known")
+  }
+}
+
 fn print_entries(entries: [Entry]) {
   for entry in entries {
     // The file may have come from someone else.
@@ -180,13 +211,13 @@ fn print_status(path: Path) {
   Console.print("capacity {state.slots.size - 1}")
   Console.print("events {state.numbers().size}")
   Console.print("next {state.position.newest + 1}")
-  Console.print("pinned {state.numbers().count(number => state.pins.protects(number))}")
+  Console.print("pinned {state.numbers().count(number => state.protects(number))}")
   print_pins(state.pins)
   fail_if_damaged(state)
 }
 
 fn print_pins(held: Pins) {
-  for pin in held.all { Console.print("pin {pin.name} {pin.stretch}") }
+  for pin in held.all { Console.print("pin {pin}") }
 }
 
 // What was printed is only what could be salvaged.

@@ -29,6 +29,13 @@ pub data Opening { from: Number, count: Number, sum: u64 }
 // A pin that has an opening is an incident.
 pub data Pin { name: PinName, stretch: Stretch, opening: Opening? = none }
 
+pub Pin is Shown {
+  fn text(self) -> Text {
+    opening = @opening else return "{@name} {@stretch}"
+    "{@name} {@stretch} opening {opening.count}"
+  }
+}
+
 // How many of the header's places these pins take.
 pub fn places(all: [Pin]) -> Int { all.size + all.count(pin => pin.opening is not none) }
 
@@ -56,6 +63,7 @@ pub Pins is Equal
 
 pub fn Pins.new() -> Pins { Pins {} }
 
+// This leaves out opening events, which only the ring knows.
 pub fn Pins.protects(self, number: Int) -> Bool {
   claim result == any pin in @all { pin.stretch.first <= number <= pin.stretch.last }
 

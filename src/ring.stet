@@ -4,6 +4,8 @@
 // A ring has one more slot than it holds events. The extra one is the spare, and the next event is
 // written there, so a write that's cut short never takes an event with it. Each event names the
 // slot that becomes the spare after it.
+import ./history { History }
+import ./openings { Openings }
 import ./pins { Pins, Stretch }
 import ./slots { Number, Position, Record, SlotIndex, max_number }
 
@@ -90,6 +92,7 @@ pub fn Survey.add(edit self, record: Record?) {
 // `queue` has the slots that may be reused, in the order that they will be.
 pub type Ring {
   pub readonly pins: Pins,
+  pub readonly openings: Openings,
   pub readonly position: Position,
   pub readonly slots: List<Slot>,
   queue: Deque<SlotIndex>,
@@ -102,12 +105,13 @@ pub type Ring {
     if slot is :event(number) { 1 <= number <= @position.newest }
   }
   claim every pin in @pins.all { pin.stretch.last <= @position.newest }
+  claim every number in @openings.all { number < @position.newest }
 
   // The queue has each event that isn't pinned once, oldest first, and none that's pinned.
-  claim has_only_reusable(@queue.into_list(), @slots, @pins)
+  claim has_only_reusable(@queue.into_list(), @slots, @pins, @openings)
   claim has_no_repeats(@queue.into_list())
   claim is_in_turn(@queue.into_list(), @slots)
-  claim has_all_reusable(@queue.into_list(), @slots, @pins)
+  claim has_all_reusable(@queue.into_list(), @slots, @pins, @openings)
 
   // It has every damaged slot too, unless a pinned event is lost, and then it has none.
   claim if lacks_pinned(@slots, @pins) {
@@ -116,9 +120,16 @@ pub type Ring {
     has_all_damaged(@queue.into_list(), @slots)
   }
 
-spec fn has_only_reusable(queue: [SlotIndex], slots: [Slot], pins: Pins) -> Bool {
+spec fn has_only_reusable(
+  queue: [SlotIndex],
+  slots: [Slot],
+  pins: Pins,
+  openings: Openings,
+) -> Bool {
   every index in queue {
-    index < slots.size and slots[index] is not :spare and not is_pinned(slots[index], pins)
+    index < slots.size
+      and slots[index] is not :spare
+      and not is_pinned(slots[index], pins, openings)
   }
 }
 
@@ -138,9 +149,14 @@ spec fn is_in_turn(queue: [SlotIndex], slots: [Slot]) -> Bool {
   }
 }
 
-spec fn has_all_reusable(queue: [SlotIndex], slots: [Slot], pins: Pins) -> Bool {
+spec fn has_all_reusable(
+  queue: [SlotIndex],
+  slots: [Slot],
+  pins: Pins,
+  openings: Openings,
+) -> Bool {
   every index, slot in slots {
-    if slot is :blank or is_unpinned(slot, pins) {
+    if slot is :blank or is_unpinned(slot, pins, openings) {
       any queued in queue { queued == index }
     }
   }
@@ -160,18 +176,24 @@ spec fn has_all_damaged(queue: [SlotIndex], slots: [Slot]) -> Bool {
 
 // Whether a pinned event is lost.
 pub spec fn lacks_pinned(slots: [Slot], pins: Pins) -> Bool {
-  any number: Number { is_pinned(:event(number), pins) and not holds(slots, number) }
+  any number: Number { is_in_a_stretch(number, pins) and not holds(slots, number) }
 }
 
-pub spec fn is_pinned(slot: Slot, pins: Pins) -> Bool {
-  slot is :event(number) and any pin in pins.all { pin.stretch.first <= number <= pin.stretch.last }
+pub spec fn is_pinned(slot: Slot, pins: Pins, openings: Openings) -> Bool {
+  slot is :event(number) and (is_in_a_stretch(number, pins) or openings.all.has(number))
 }
 
-spec fn is_unpinned(slot: Slot, pins: Pins) -> Bool {
-  slot is :event(_) and not is_pinned(slot, pins)
+spec fn is_in_a_stretch(number: Int, pins: Pins) -> Bool {
+  any pin in pins.all { pin.stretch.first <= number <= pin.stretch.last }
 }
 
-pub fn recover(take survey: Survey, pins: Pins) -> (Ring, Ending) fails Inconsistent {
+spec fn is_unpinned(slot: Slot, pins: Pins, openings: Openings) -> Bool {
+  slot is :event(_) and not is_pinned(slot, pins, openings)
+}
+
+// The history has the surveyed events, as far as the pins' incidents need them.
+pub fn recover(take survey: Survey, pins: Pins, take history: History) -> (Ring, Ending)
+    fails Inconsistent {
   claim if succeeds {
     result.0.position.newest >= old survey.latest.newest
       and result.0.position.overwritten == old survey.latest.overwritten
@@ -180,7 +202,7 @@ pub fn recover(take survey: Survey, pins: Pins) -> (Ring, Ending) fails Inconsis
 
   // No number is skipped unless a pin names it, or the marker is missing and a slot is damaged.
   claim if succeeds and result.0.position.newest > old survey.latest.newest {
-    is_pinned(:event(result.0.position.newest), pins)
+    is_in_a_stretch(result.0.position.newest, pins)
       or (not old survey.is_marked and (old survey.slots).has(:damaged))
   }
 
@@ -192,14 +214,14 @@ pub fn recover(take survey: Survey, pins: Pins) -> (Ring, Ending) fails Inconsis
   claim if succeeds {
     every index, slot in old survey.slots {
       result.0.slots[index] == slot
-        or (index == old survey.latest.spare and not is_pinned(slot, pins))
+        or (index == old survey.latest.spare and not is_pinned(slot, pins, result.0.openings))
     }
   }
 
   // An unconfirmed event is written again, so it has to be whole, and must never be a pinned one.
   claim if succeeds and result.1 == :unconfirmed {
     result.0.slots.has(:event(result.0.position.newest))
-      and not is_pinned(:event(result.0.position.newest), pins)
+      and not is_pinned(:event(result.0.position.newest), pins, result.0.openings)
   }
 
   var position = survey.latest, slots = take survey.slots
@@ -231,12 +253,15 @@ pub fn recover(take survey: Survey, pins: Pins) -> (Ring, Ending) fails Inconsis
   // An event is only pinned once it's on the disk, though its marker may have failed to get there.
   if ending == :unconfirmed and pins.protects(position.newest) { ending = :torn }
 
-  queue = reuse_order(slots, pins)
-  (Ring { pins, position, slots, queue: Deque.of(queue) }, ending)
+  if found is :event(given_up) { history.remove(given_up) }
+  openings = Openings(history, pins)
+  queue = reuse_order(slots, pins, openings)
+  (Ring { pins, openings, position, slots, queue: Deque.of(queue) }, ending)
 }
 
-fn reuse_order(slots: [Slot], pins: Pins) -> List<SlotIndex> {
-  claim has_only_reusable(result, slots, pins) and has_all_reusable(result, slots, pins)
+fn reuse_order(slots: [Slot], pins: Pins, openings: Openings) -> List<SlotIndex> {
+  claim has_only_reusable(result, slots, pins, openings)
+    and has_all_reusable(result, slots, pins, openings)
   claim has_no_repeats(result) and is_in_turn(result, slots)
   claim if lacks_pinned(slots, pins) {
     has_no_damaged(result, slots)
@@ -250,8 +275,8 @@ fn reuse_order(slots: [Slot], pins: Pins) -> List<SlotIndex> {
   var order = List<SlotIndex>()
   for index, slot in slots {
     invariant every queued in order { queued < index }
-    invariant has_only_reusable(order, slots, pins) and has_no_repeats(order)
-    invariant has_all_reusable(order, slots[..index], pins)
+    invariant has_only_reusable(order, slots, pins, openings) and has_no_repeats(order)
+    invariant has_all_reusable(order, slots[..index], pins, openings)
     invariant if keeps_damaged {
       has_no_damaged(order, slots)
     } else {
@@ -262,7 +287,7 @@ fn reuse_order(slots: [Slot], pins: Pins) -> List<SlotIndex> {
       :spare => false
       :blank => true
       :damaged => not keeps_damaged
-      :event(number) => not pins.protects(number)
+      :event(number) => not pins.protects(number) and not openings.all.has(number)
     }
 
     if is_reusable { order.push(SlotIndex(index)) }
@@ -295,7 +320,7 @@ pub fn Ring.advance(edit self) -> Slot fails Refusal {
 
   // A pinned event is never overwritten.
   claim every index, slot in old @slots {
-    if is_pinned(slot, @pins) { @slots[index] == slot }
+    if is_pinned(slot, @pins, @openings) { @slots[index] == slot }
   }
 
   // The new event has the next number, and only one other slot changes.
@@ -315,7 +340,7 @@ pub fn Ring.advance(edit self) -> Slot fails Refusal {
   claim if succeeds and result is :event(given_up) {
     every slot in old @slots {
       slot is not :blank
-        and if slot is :event(number) and number < given_up { is_pinned(slot, @pins) }
+        and if slot is :event(number) and number < given_up { is_pinned(slot, @pins, @openings) }
     }
   }
 
@@ -343,7 +368,9 @@ pub fn Ring.advance(edit self) -> Slot fails Refusal {
 
   // It's refused as full only if there's no blank slot, and every event is pinned.
   claim if fails Refusal.full {
-    every slot in @slots { slot is not :blank and not is_unpinned(slot, @pins) }
+    every slot in @slots {
+      slot is not :blank and not is_unpinned(slot, @pins, @openings)
+    }
   }
 
   claim if fails Refusal.out_of_numbers { @position.newest == max_number }
@@ -359,6 +386,13 @@ pub fn Ring.advance(edit self) -> Slot fails Refusal {
   overwritten = max(@position.overwritten, if given_up is :event(number) { number } else { 0 })
   @position = Position { newest, overwritten, spare }
   given_up
+}
+
+// Whether a pin keeps this event, in its stretch or as an opening event.
+pub fn Ring.protects(self, number: Number) -> Bool {
+  claim result == is_pinned(:event(number), @pins, @openings)
+
+  @pins.protects(number) or @openings.all.has(number)
 }
 
 // Returns the numbers of the events that the ring holds, in order.
@@ -390,8 +424,7 @@ spec fn covers(stretches: [Stretch], number: Int) -> Bool {
 
 // Whether the ring should have this event, and doesn't.
 spec fn is_lost(ring: Ring, number: Number) -> Bool {
-  (ring.position.overwritten < number <= ring.position.newest
-      or is_pinned(:event(number), ring.pins))
+  (ring.position.overwritten < number <= ring.position.newest or is_in_a_stretch(number, ring.pins))
     and not holds(ring.slots, number)
 }
 

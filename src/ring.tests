@@ -19,7 +19,7 @@ fn pinned(first: Number, last: Number) -> Pins {
 fn recovered(records: [Record?], all: Pins = Pins()) -> (Ring, Ending) {
   var survey = Survey()
   for record in records { survey.add(record) }
-  recover(survey, all)
+  recover(survey, all, History())
 }
 
 fn after_appends(take ring: Ring, count: Int) -> List<Number> {

@@ -279,7 +279,13 @@ fn check_wreck(edit rng: random.Rng, sample: Sample, wreck: Wreck) {
     state = run_command("state ring")
     expect (state.exit_code, state.stdout) == (3, "")
 
-    for command in ["append ring signal S1 red", "feed ring", "pin ring b 1 1", "release ring a"] {
+    for command in [
+      "append ring signal S1 red",
+      "feed ring",
+      "pin ring b 1 1",
+      "incident ring b --from 1",
+      "release ring a",
+    ] {
       result = run_command(command, input: "signal S1 red\n")
       exit_code = if result.stderr == "ringlog: {disk_error}\n" { 2 } else { 3 }
       expect (result.exit_code, result.stdout) == (exit_code, "")

@@ -2,7 +2,11 @@
 // reads or writes it, and it waits for its turn first.
 import io
 import ./events { Entry }
+import ./filters { Filter }
 import ./headers { Capacity, Current, Header, Side, header_size }
+import ./history { History }
+import ./inquiry
+import ./openings
 import ./pins { Pin, PinName, Pins, Stretch }
 import ./ring { Ending, Ring, Slot, Survey }
 import ./slots { Number, Payload, Record, SlotIndex, slot_size }
@@ -244,7 +248,7 @@ pub fn Appender.append(edit self, path: Path, payloads: [Payload]) -> List<Numbe
     last read_header returned found and saved == found.header.pins
   }
 
-  var writer = Writer.open(path, @known.take()), numbers = List<Number>()
+  var writer = Writer.open(path, _ => false, @known.take()), numbers = List<Number>()
   for payload in payloads {
     invariant if numbers.last() is some(newest) { newest == writer.state.position.newest }
 
@@ -289,11 +293,23 @@ pub fn pin(path: Path, new_pin: Pin) {
     }
   }
 
-  var writer = Writer.open(path)
+  var writer = Writer.open(path, _ => false)
   if writer.state.first_gap(new_pin.stretch) is some(missing) { fail NotHeld { missing } }
   var pins = copy writer.state.pins
   pins.add(new_pin)
   writer.write_header(pins)
+}
+
+// Pins the stretch that the filter finds, with its opening events. Returns the incident once it's
+// on the disk, and the ring as it was found.
+pub fn incident(path: Path, name: PinName, filter: Filter) -> (Pin, Ring) {
+  var writer = Writer.open(path, entry => entry.number <= (filter.to else slots.max_number))
+  new_pin = inquiry.incident(writer.state, writer.entries, name, filter)
+  if writer.state.first_gap(new_pin.stretch) is some(missing) { fail NotHeld { missing } }
+  var pins = copy writer.state.pins
+  pins.add(new_pin)
+  if pins != writer.state.pins { writer.write_header(pins) }
+  (new_pin, take writer.state)
 }
 
 pub fn release(path: Path, name: PinName) {
@@ -310,14 +326,21 @@ pub fn release(path: Path, name: PinName) {
         or saved.all == found.header.pins.all.filter(other => other.name != name))
   }
 
-  var writer = Writer.open(path)
+  var writer = Writer.open(path, _ => false)
   var pins = copy writer.state.pins
   pins.release(name)
   writer.write_header(pins)
 }
 
-// One turn at changing the file. It holds the lock until it's dropped.
-type Writer { file: io.File, current: Current, state: Ring, waited: Duration }
+// One turn at changing the file. It holds the lock until it's dropped. `entries` has the events
+// that were wanted from its pass over the file, if it made one.
+type Writer {
+  file: io.File,
+  current: Current,
+  state: Ring,
+  entries: List<Entry> = [],
+  waited: Duration,
+}
   claim @state.slots.size == @current.header.capacity + 1
 
 // Whether the ring goes by the header's pins, and those are on the disk in both copies.
@@ -327,7 +350,7 @@ spec fn Writer.is_settled(self) -> Bool {
 
 // First finishes whatever the last run left undone, so that nothing is built on a write that a
 // power cut could still take back.
-fn Writer.open(path: Path, take known: Remembered? = none) -> Writer {
+fn Writer.open(path: Path, is_wanted: fn(Entry) -> Bool, take known: Remembered? = none) -> Writer {
   claim if succeeds { result.is_settled() and has_synced_every_write() }
 
   // It has the file to itself before it reads anything.
@@ -365,8 +388,9 @@ fn Writer.open(path: Path, take known: Remembered? = none) -> Writer {
     return Writer { file, current, state: take remembered.state, waited }
   }
 
-  (state, ending, _) = scan(file, current.header, _ => false)
-  var writer = Writer { file, current, state, waited }
+  (state, ending, wanted) = scan(file, current.header, is_wanted)
+  entries = held_in_order(wanted, state.slots)
+  var writer = Writer { file, current, state, entries, waited }
 
   io.sync_parent(path)  // Whoever created the file may have been killed before its name was safe.
   if not current.is_mirrored { writer.write_header(current.header.pins) }
@@ -423,7 +447,8 @@ fn Writer.write_header(edit self, pins: Pins) {
 // no later sync saves it. It's neither acknowledged nor pinned, so nothing is lost if this write is
 // cut short.
 fn Writer.rewrite_newest(self) {
-  proved require @is_settled() and not ring.is_pinned(:event(@state.position.newest), @state.pins)
+  proved require @is_settled()
+    and not ring.is_pinned(:event(@state.position.newest), @state.pins, @state.openings)
   claim before Writer.write_slot(_, target, record) {
     @state.slots.get(target) == :event(@state.position.newest)
       and last read_slot(_, source) returned found
@@ -496,7 +521,8 @@ fn Writer.write_copy(self, side: Side, header: Header) {
 fn Writer.write_slot(self, index: SlotIndex, record: Record) {
   // Whoever calls this, no pinned event is written over.
   proved require @is_settled()
-  proved require index < @state.slots.size and not ring.is_pinned(@state.slots[index], @state.pins)
+  proved require index < @state.slots.size
+    and not ring.is_pinned(@state.slots[index], @state.pins, @state.openings)
 
   claim if succeeds { io.File.write_at returned _ }
   claim before io.File.write_at(_, at, bytes) {
@@ -611,7 +637,8 @@ fn scan(
   }
 
   slot_count = header.capacity + 1
-  var survey = Survey(), found = List<(SlotIndex, Entry)>()
+  history_end = openings.history_end(header.pins)
+  var survey = Survey(), history = History(), found = List<(SlotIndex, Entry)>()
   var buffer = List.filled(min(slots_per_read, slot_count) * slot_size, u8(0))
   for first in 0..slot_count by slots_per_read {
     invariant survey.slots.size == first
@@ -643,12 +670,16 @@ fn scan(
       survey.add(record)
       if take record is some(:event(position, payload)) {
         entry = Entry { number: position.newest, payload }
+        if entry.number < history_end { history.add(entry) }
         if is_wanted(entry) { found.push((index, entry)) }
       }
     }
   }
 
-  (state, ending) = ring.recover(survey, header.pins) catch _ { fail Unusable.inconsistent }
+  (state, ending) = ring.recover(survey, header.pins, history) catch _ {
+    fail Unusable.inconsistent
+  }
+
   (state, ending, found)
 }
 
