@@ -51,9 +51,11 @@ pub fn incident(state: Ring, entries: [Entry], name: PinName, filter: Filter) ->
   Pin { name, stretch, opening: openings.summary(from, History.of(entries).latest(from, first)) }
 }
 
-// Returns those of the entries that the pin keeps.
+// Returns those of the entries that the pin keeps, but for opening events that can't be vouched
+// for.
 pub fn kept_by(state: Ring, pin: Pin, take entries: List<Entry>) -> List<Entry> {
-  opening = Set.of(state.openings.of_pin(pin))
+  from = known_from(state, pin.stretch.first)
+  opening = Set.of(state.openings.of_pin(pin).filter(number => number >= from))
   entries.retain(entry => pin.stretch.has(entry.number) or opening.has(entry.number))
   entries
 }
@@ -65,11 +67,19 @@ fn known_from(state: Ring, number: Number) -> Number {
   var from = start
   for pin in state.pins.all {
     if pin.opening is some(opening) and start <= pin.stretch.first <= number {
-      from = min(from, opening.from)
+      if not state.openings.broken.has(pin.name) { from = min(from, opening.from) }
     }
   }
 
   from
+}
+
+// The incidents that a look back from this event would count, had they not lost an opening event.
+pub fn broken_behind(state: Ring, number: Number) -> List<Pin> {
+  start = run_start(state, number)
+  state.pins.all.filter(
+    pin => start <= pin.stretch.first <= number and state.openings.broken.has(pin.name)
+  )
 }
 
 // The first of the unbroken run of events that leads up to this one.

@@ -248,3 +248,73 @@ test "opening events can fill the ring" with scenarios {
       == refusal("the ring is full: every event in it is pinned. Release a pin to make room")
   })
 }
+
+const lost_opening = "at least one opening event of inquiry-7"
+
+test "no older event is shown for a lost opening event, and the others stay pinned" with scenarios {
+  with_junction(() => {
+    succeed(inquiry_7)
+    spoil(4)  // Event 2, which is still there, has the same signal at green.
+    lost = "4, {lost_opening}"
+    expect run_command("read ring --pin inquiry-7") == damaged(shows([5, 6, 7]), lost)
+    expect run_command("state ring --to 6") == damaged(shows([5, 6]), lost)
+
+    lap_the_ring()
+    expect run_command("read ring --pin inquiry-7") == damaged(shows([5, 6, 7]), lost_opening)
+    expect run_command("state ring --to 6") == damaged(shows([5, 6]), lost_opening)
+    expect run_command("read ring --to 4") == damaged(shows([1, 2, 3]), lost_opening)
+
+    succeed("release ring inquiry-7")
+    lap_the_ring()
+    expect run_command("read ring --to 8") == shows([])
+  })
+}
+
+test "opening events after a lost one are shown, as long as the log is unbroken" with scenarios {
+  with_junction(() => {
+    succeed(inquiry_7)
+    lap_the_ring()
+    spoil(1)
+    expect run_command("read ring --pin inquiry-7") == damaged(shows([3, 4, 5, 6, 7]), lost_opening)
+    expect run_command("state ring --to 6") == damaged(shows([4, 5, 3, 6]), lost_opening)
+  })
+}
+
+test "neither a repeat nor a new incident passes an older event off as the lost one"
+    with scenarios {
+  with_junction(() => {
+    succeed(inquiry_7)
+    spoil(4)
+    stderr = "ringlog: inquiry-7 has lost an opening event, so some equipment may be left out\n"
+    gone = "ringlog: earlier events are gone, so the state before event 5 isn't known\n"
+    expect run_command(inquiry_7)
+      == CommandResult { ..says("pin inquiry-7 5-7 opening 3"), stderr: gone + stderr }
+    expect run_command("incident ring b --from 6 --to 6")
+      == CommandResult { ..says("pin b 6 opening 1"), stderr }
+    expect run_command("state ring --to 6") == damaged(shows([5, 6]), "4, {lost_opening}")
+  })
+}
+
+test "losing an event between the opening events doesn't harm an incident" with scenarios {
+  with_junction(() => {
+    succeed(inquiry_7)
+    spoil(2)
+    expect run_command("state ring --to 6") == damaged(shows([4, 5, 3, 1, 6]), lost: "2")
+    lap_the_ring()
+    expect run_command("read ring --pin inquiry-7") == shows([1, 3, 4, 5, 6, 7])
+  })
+}
+
+test "an unusable file still shows an incident and its stretch" with scenarios {
+  with_junction(() => {
+    succeed(inquiry_7)
+    write_file("ring", ring_bytes() + [0])
+    for (command, shown) in [
+      ("read ring --pin inquiry-7", shows([5, 6, 7])),
+      ("status ring", says("pin inquiry-7 5-7 opening 3")),
+    ] {
+      result = run_command(command)
+      expect (result.exit_code, result.stdout) == (3, shown.stdout)
+    }
+  })
+}

@@ -193,6 +193,10 @@ fn make_incident(path: Path, name: PinName, options: IncidentOptions) {
   if first > 1 and not state.slots.has(:event(first - 1)) {
     warn("earlier events are gone, so the state before event {first} isn't known")
   }
+
+  for broken in inquiry.broken_behind(state, first) {
+    warn("{broken.name} has lost an opening event, so some equipment may be left out")
+  }
 }
 
 fn print_entries(entries: [Entry]) {
@@ -223,23 +227,25 @@ fn print_pins(held: Pins) {
 // What was printed is only what could be salvaged.
 data Incomplete { reason: store.Unusable }
 
-data Damage { slots: Int, lost: List<Stretch> }
+data Damage { slots: Int, lost: List<Stretch>, broken: List<PinName> }
 
 Damage is Shown {
   fn text(self) -> Text {
-    lost = if @lost.is_empty() {
-      "none known"
-    } else {
-      @lost.map(stretch => "{stretch}").join(", ")
-    }
-
+    losses = @lost.map(stretch => "{stretch}")
+      + @broken.map(name => "at least one opening event of {name}")
+    lost = if losses.is_empty() { "none known" } else { losses.join(", ") }
     "the ring is damaged. Unreadable slots: {@slots}. Lost events: {lost}"
   }
 }
 
 fn fail_if_damaged(state: Ring) {
-  damage = Damage { slots: state.slots.count(slot => slot is :damaged), lost: state.lost() }
-  if damage.slots > 0 or not damage.lost.is_empty() { fail damage }
+  damage = Damage {
+    slots: state.slots.count(slot => slot is :damaged),
+    lost: state.lost(),
+    broken: state.openings.broken,
+  }
+
+  if damage.slots > 0 or not damage.lost.is_empty() or not damage.broken.is_empty() { fail damage }
 }
 
 // In a damaged ring a refusal is still reported, but the damage decides the exit code.

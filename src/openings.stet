@@ -4,11 +4,18 @@
 // An incident records where its opening starts. From there to its stretch, the latest event that
 // was ever logged for each piece of equipment is an opening event. So whichever others are
 // overwritten, the same ones are found.
+//
+// If one is lost, an older event of that equipment may be found in its place. The sum of the
+// numbers is then too low for good, which shows the loss, but not whose it is.
 import ./history { History }
-import ./pins { Opening, Pin, Pins }
+import ./pins { Opening, Pin, PinName, Pins }
 import ./slots { Number }
 
-pub type Openings { history: History, pub readonly all: Set<Number> }
+pub type Openings {
+  history: History,
+  pub readonly all: Set<Number>,
+  pub readonly broken: List<PinName>,  // the incidents that have lost an opening event
+}
 
 // Only the events before this number are needed to find the openings.
 pub fn history_end(held: Pins) -> Number {
@@ -21,15 +28,18 @@ pub fn history_end(held: Pins) -> Number {
 }
 
 pub fn Openings.new(take history: History, held: Pins) -> Openings {
-  var all = Set<Number>()
+  var all = Set<Number>(), broken = List<PinName>()
   for pin in held.all {
     opening = pin.opening else continue
-    all.extend(history.latest(opening.from, pin.stretch.first))
+    found = history.latest(opening.from, pin.stretch.first)
+    if summary(opening.from, found) != opening { broken.push(pin.name) }
+    all.extend(found)
   }
 
-  Openings { history, all }
+  Openings { history, all, broken }
 }
 
+// For a broken incident, some of these may only be standing in for lost ones.
 pub fn Openings.of_pin(self, pin: Pin) -> List<Number> {
   opening = pin.opening else return []
   @history.latest(opening.from, pin.stretch.first)

@@ -114,7 +114,7 @@ pub type Ring {
   claim has_all_reusable(@queue.into_list(), @slots, @pins, @openings)
 
   // It has every damaged slot too, unless a pinned event is lost, and then it has none.
-  claim if lacks_pinned(@slots, @pins) {
+  claim if lacks_pinned(@slots, @pins, @openings) {
     has_no_damaged(@queue.into_list(), @slots)
   } else {
     has_all_damaged(@queue.into_list(), @slots)
@@ -175,8 +175,9 @@ spec fn has_all_damaged(queue: [SlotIndex], slots: [Slot]) -> Bool {
 }
 
 // Whether a pinned event is lost.
-pub spec fn lacks_pinned(slots: [Slot], pins: Pins) -> Bool {
-  any number: Number { is_in_a_stretch(number, pins) and not holds(slots, number) }
+pub spec fn lacks_pinned(slots: [Slot], pins: Pins, openings: Openings) -> Bool {
+  not openings.broken.is_empty()
+    or any number: Number { is_in_a_stretch(number, pins) and not holds(slots, number) }
 }
 
 pub spec fn is_pinned(slot: Slot, pins: Pins, openings: Openings) -> Bool {
@@ -263,14 +264,14 @@ fn reuse_order(slots: [Slot], pins: Pins, openings: Openings) -> List<SlotIndex>
   claim has_only_reusable(result, slots, pins, openings)
     and has_all_reusable(result, slots, pins, openings)
   claim has_no_repeats(result) and is_in_turn(result, slots)
-  claim if lacks_pinned(slots, pins) {
+  claim if lacks_pinned(slots, pins, openings) {
     has_no_damaged(result, slots)
   } else {
     has_all_damaged(result, slots)
   }
 
   // While a pinned event is lost, any damaged slot may hold what's left of it.
-  keeps_damaged = slots.has(:damaged) and has_lost_pinned(slots, pins)
+  keeps_damaged = slots.has(:damaged) and has_lost_pinned(slots, pins, openings)
 
   var order = List<SlotIndex>()
   for index, slot in slots {
@@ -297,10 +298,10 @@ fn reuse_order(slots: [Slot], pins: Pins, openings: Openings) -> List<SlotIndex>
   order
 }
 
-fn has_lost_pinned(slots: [Slot], pins: Pins) -> Bool {
-  claim result == lacks_pinned(slots, pins)
+fn has_lost_pinned(slots: [Slot], pins: Pins, openings: Openings) -> Bool {
+  claim result == lacks_pinned(slots, pins, openings)
 
-  not missing_from(slots, pins.stretches()).is_empty()
+  not openings.broken.is_empty() or not missing_from(slots, pins.stretches()).is_empty()
 }
 
 // Slots with a lower turn are reused first.
@@ -345,8 +346,8 @@ pub fn Ring.advance(edit self) -> Slot fails Refusal {
   }
 
   // While a pinned event is lost, no damaged slot is reused. Otherwise they go before any event.
-  claim lacks_pinned(@slots, @pins) == lacks_pinned(old @slots, @pins)
-  claim if lacks_pinned(old @slots, @pins) {
+  claim lacks_pinned(@slots, @pins, @openings) == lacks_pinned(old @slots, @pins, old @openings)
+  claim if lacks_pinned(old @slots, @pins, old @openings) {
     if succeeds { result is not :damaged }
   } else if fails Refusal.full or (succeeds and result is :event(_)) {
     not (old @slots).has(:damaged)
@@ -429,7 +430,8 @@ spec fn is_lost(ring: Ring, number: Number) -> Bool {
 }
 
 // Returns the events that damage has taken. Events are overwritten oldest first, so all those after
-// the last to be overwritten should be here, as should all that are pinned.
+// the last to be overwritten should be here, as should all in a pin's stretch. An older opening
+// event's number goes with it, so that loss only shows in `openings`.
 pub fn Ring.lost(self) -> List<Stretch> {
   claim every number: Number { covers(result, number) == is_lost(self, number) }
 

@@ -1,3 +1,4 @@
+import ./events { Entry }
 import ./pins { Pin }
 
 fn event(number: Number, spare: SlotIndex) -> Record? {
@@ -116,4 +117,20 @@ test "an event that's lost is listed once, however many pins it has" {
   all.add(Pin { name: "other", stretch: Stretch { first: 2, last: 2 } })
   (ring, _) = recovered([event(1, 1), none, event(3, 3), none, none, end(5, 5)], all)
   expect ring.lost().map(stretch => "{stretch}") == ["2", "4-5"]
+}
+
+test "an event that has been given up doesn't stand in for a lost opening event" {
+  var all = Pins()
+  all.add(Pin {
+    name: "a",
+    stretch: Stretch { first: 3, last: 3 },
+    opening: openings.summary(1, [2]),
+  })
+
+  var survey = Survey()
+  for record in [event(1, 1), none, event(3, 3), event(4, 0)] { survey.add(record) }
+  history = History.of([Entry { number: 1, payload: "noon signal S1 green".bytes }])
+
+  (ring, _) = recover(survey, all, history)
+  expect ring.openings.broken == ["a"] and not ring.protects(1)
 }

@@ -472,7 +472,7 @@ fn Writer.write_event(edit self, payload: Payload) -> Number {
     target < old @state.slots.size and match (old @state.slots)[target] {
       :spare => record is :event(_, _)
       :damaged => record == :blank(old @state.position)
-        and not ring.lacks_pinned(old @state.slots, old @state.pins)
+        and not ring.lacks_pinned(old @state.slots, old @state.pins, old @state.openings)
       else => false
     }
   }
