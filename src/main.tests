@@ -221,6 +221,7 @@ test "a pin or a release that can't be honored is refused, and changes nothing" 
 table Change | arguments: Str {
   append     | "append ring points P1 normal --at 2027-01-06T10:00:00Z"
   pin        | "pin ring b 1 1"
+  incident   | "incident ring c --from 2"
   release    | "release ring a"
 }
 
@@ -442,6 +443,20 @@ test "a technician can pin while a feed is running, and the feed respects it" wi
     process.type_text(input_for(7, 7))
     expect process.wait_for_exit(1s) == 1 and process.stdout() == numbers_from(1, 6)
     expect output_of("read ring") == lines_for([1, 2, 6])
+  })
+}
+
+test "a running feed steps around an incident's opening events" with scenarios {
+  with_tool(() => {
+    create_ring(4, events: 0)
+    process = start_command("feed ring")
+    process.type_text(input_for(1, 3))
+    expect becomes_true(1s, () => process.stdout() == numbers_from(1, 3))
+
+    expect output_of("incident ring a --from 3") == "pin a 3 opening 2\n"
+    process.type_text(input_for(4, 9))
+    expect becomes_true(1s, () => process.stdout() == numbers_from(1, 9))
+    expect output_of("read ring") == lines_for([1, 2, 3, 9])
   })
 }
 

@@ -4,6 +4,8 @@
 import io
 import random
 import ./disks { garbling_disk }
+import ./filters { Filter }
+import ./inquiry
 import ./pins { Pin, PinName, Stretch }
 import ./slots
 import ./store
@@ -16,15 +18,60 @@ type Operation = Int where 0 <= it <= 8
 
 // A pin ends `age` events before the newest, and covers `more` events before that too. A feed
 // appends through one Appender for the whole run, which remembers the ring while others change it.
-type Action = append | feed | pin(Name, age: Small, more: Small) | release(Name)
+// An incident looks among the same events as a pin, for those that are no later than `until`.
+type Action =
+  | append
+  | feed
+  | pin(Name, age: Small, more: Small)
+  | incident(Name, age: Small, more: Small, until: Small)
+  | release(Name)
+
 type Fault = no_fault | power_cut(after: Operation, seed: u8) | disk_error(after: Operation)
 data Step { action: Action, fault: Fault }
 type Steps = List<Step> where it.size <= 40
 
-data Model { events: List<Int> = [], newest: Int = 0, pins: List<(Text, Int, Int)> = [] }
+// An event's number decides its time and its equipment. Times go back and forth, and some equipment
+// seldom changes. The subjects are in the order that a state lists them.
+const subjects: List<Text> = ["signal A", "signal B", "points A", "points C"]
+
+fn second_of(number: Int) -> Int { number * number % 7 % 4 }
+fn subject_of(number: Int) -> Int { [0, 2, 0, 0, 1, 2, 2, 0, 3, 0, 2][number % 11] }
+
+fn payload_of(number: Int) -> slots.Payload {
+  "{Moment.from_seconds(second_of(number))} {subjects[subject_of(number)]} {number}".into_bytes()
+}
+
+data ModelPin { name: Text, first: Int, last: Int, opening: List<Int>? = none }
+data Model { events: List<Int> = [], newest: Int = 0, pins: List<ModelPin> = [] }
 
 fn Model.is_pinned(self, number: Int) -> Bool {
-  @pins.any(((_, first, last)) => first <= number <= last)
+  @pins.any(pin => pin.first <= number <= pin.last or pin.opening?.has(number) == true)
+}
+
+// The events that count when looking back from this one.
+fn Model.behind(self, number: Int) -> List<Int> {
+  var counted = List<Int>(), at = number
+  while @events.has(at) {
+    counted.push(at)
+    for pin in @pins {
+      if pin.first == at and pin.opening is some(opening) { counted.extend(opening) }
+    }
+
+    at -= 1
+  }
+
+  counted
+}
+
+fn latest_of(numbers: [Int]) -> List<Int> {
+  [0, 1, 2, 3].filter_map(subject => numbers.filter(number => subject_of(number) == subject).max())
+}
+
+// Returns none if it has to be refused.
+fn Model.state(self, to: Int, until: Int) -> List<Int>? {
+  last = try @events.filter(number => number <= to and second_of(number) <= until).max()
+  if last + 1 <= min(to, @newest) and not @events.has(last + 1) { return none }
+  latest_of(@behind(last))
 }
 
 fn Model.stretch(self, age: Int, more: Int) -> (Int, Int) {
@@ -46,11 +93,24 @@ fn Model.after(self, action: Action, capacity: Int) -> Model? {
     :pin(name, age, more) => {
       (first, last) = @stretch(age, more)
       if @events.count(number => first <= number <= last) != last - first + 1 { return none }
-      if @pins.has((name.name, first, last)) { return next }
-      if @pins.any(pin => pin.0 == name.name) { return none }
-      next.pins.push((name.name, first, last))
+      if @pins.has(ModelPin { name: name.name, first, last }) { return next }
+      if @pins.any(pin => pin.name == name.name) { return none }
+      next.pins.push(ModelPin { name: name.name, first, last })
     }
-    :release(name) => next.pins.remove(try @pins.find_where(pin => pin.0 == name.name))
+    :incident(name, age, more, until) => {
+      (from, to) = @stretch(age, more)
+      matching = @events.filter(number => from <= number <= to and second_of(number) <= until)
+      (first, last) = (try matching.min(), try matching.max())
+      if @events.count(number => first <= number <= last) != last - first + 1 { return none }
+      if @pins.first_where(pin => pin.name == name.name) is some(other) {
+        is_repeat = other.opening is not none and (other.first, other.last) == (first, last)
+        return if is_repeat { next } else { none }
+      }
+
+      opening = latest_of(@behind(first).filter(number => number < first)).sorted()
+      next.pins.push(ModelPin { name: name.name, first, last, opening })
+    }
+    :release(name) => next.pins.remove(try @pins.find_where(pin => pin.name == name.name))
   }
 
   next
@@ -59,16 +119,20 @@ fn Model.after(self, action: Action, capacity: Int) -> Model? {
 fn perform(action: Action, model: Model, edit appender: store.Appender) {
   match action {
     :append => {
-      number = store.append("ring", "{model.newest + 1}".into_bytes())
+      number = store.append("ring", payload_of(model.newest + 1))
       expect number == model.newest + 1
     }
     :feed => {
-      numbers = appender.append("ring", [slots.Payload("{model.newest + 1}".into_bytes())])
+      numbers = appender.append("ring", [payload_of(model.newest + 1)])
       expect numbers == [model.newest + 1]
     }
     :pin(name, age, more) => {
       (first, last) = model.stretch(age, more)
       store.pin("ring", Pin { name: name.name, stretch: Stretch { first, last } })
+    }
+    :incident(name, age, more, until) => {
+      (from, to) = model.stretch(age, more)
+      _ = store.incident("ring", name.name, Filter { from, to, until: Moment.from_seconds(until) })
     }
     :release(name) => store.release("ring", name.name)
   }
@@ -76,14 +140,30 @@ fn perform(action: Action, model: Model, edit appender: store.Appender) {
 
 fn observed() -> Model {
   (state, entries) = store.read("ring", _ => true)
-  expect entries.all(entry => entry.payload == "{entry.number}".bytes)
-  expect not state.slots.has(:damaged) and state.lost() == []
+  expect entries.all(entry => entry.payload == payload_of(entry.number))
+  expect not state.slots.has(:damaged) and state.lost() == [] and state.openings.broken == []
   Model {
     events: entries.map(entry => Int(entry.number)),
     newest: state.position.newest,
-    pins: state.pins.all.map(
-      pin => (Text(pin.name), Int(pin.stretch.first), Int(pin.stretch.last))
-    ),
+    pins: state.pins.all.map(pin => {
+      Stretch { first, last } = pin.stretch
+      kept = inquiry.kept_by(state, pin, entries).map(entry => Int(entry.number))
+      before = kept.filter(number => number < first)
+      expect before.size == (pin.opening?.count else 0)
+        and kept.size == before.size + last - first + 1
+      ModelPin { name: pin.name, first, last, opening: pin.opening.map(_ => copy before) }
+    }),
+  }
+}
+
+fn check_states(model: Model) {
+  (state, entries) = store.read("ring", _ => true)
+  for to in model.events + model.events.map(number => number + 1) {
+    for until in [1, 3] {
+      filter = Filter { to, until: Moment.from_seconds(until) }
+      shown = some(inquiry.state_of(state, entries, filter)) catch _ { none }
+      expect shown?.map(entry => Int(entry.number)) == model.state(to, until)
+    }
   }
 }
 
@@ -133,6 +213,7 @@ fn check_against_model(capacity: Int, steps: [Step]) {
     }
 
     model = found
+    check_states(model)
   }
 
   Disk.restart(0)
@@ -148,10 +229,11 @@ test "the store agrees with a plain list over many laps" (seed: u8) {
   var rng = random.new(seed)
   steps = List.filled_by(150, _ => {
     name = Name.all[rng.below(3)]
-    action: Action = match rng.below(8) {
+    action: Action = match rng.below(10) {
       0 | 1 => :pin(name, rng.below(4), rng.below(4))
       2 => :release(name)
       3 | 4 | 5 => :feed
+      6 | 7 => :incident(name, rng.below(4), rng.below(4), rng.below(4))
       else => :append
     }
 

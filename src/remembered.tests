@@ -5,6 +5,8 @@ import io
 import random
 import system { FakeDisk }
 import tasks
+import ./filters { Filter }
+import ./inquiry
 import ./pins { Pin, PinName, Stretch }
 import ./slots { Number, Payload, SlotIndex, slot_size }
 import ./store { Appender }
@@ -12,7 +14,7 @@ import ./ring
 
 with Fs, Disk, FileInfo, FileControl = FakeDisk.new()
 
-type Change = nothing | append | pin | release | damage | rearrange | restore
+type Change = nothing | append | pin | incident | release | damage | rearrange | restore
 
 fn slot_at(index: Int) -> Int { 16384 + index * slot_size }
 
@@ -47,6 +49,10 @@ fn change_the_file(edit rng: random.Rng, earlier: [List<u8>]) {
     :pin => if rng.choice(events) is some(event) {
       store.pin("ring", Pin { name, stretch: Stretch { first: event.number, last: event.number } })
     }
+    :incident => {
+      number = rng.choice(events)?.number
+      _ = store.incident("ring", name, Filter { from: number, to: number })
+    }
     :release => store.release("ring", name)
     :damage => {
       bytes[slot_at(a) + 40] ^= 1
@@ -75,9 +81,14 @@ test "whatever happens to the file between its turns, a feed acts as a fresh com
   var earlier: List<List<u8>> = [io.read("ring")]
   for step in 0..40 {
     _ = tasks.sleep(1s)
-    change_the_file(edit rng, earlier) catch e { expect e is ring.Refusal(_) | pins.PinRefusal(_) }
+    change_the_file(edit rng, earlier) catch e {
+      expect e is ring.Refusal(_) | pins.PinRefusal(_) | inquiry.Refusal(_)
+    }
 
-    payloads = List.filled_by(1 + rng.below(3), i => Payload("step {step}.{i}".into_bytes()))
+    payloads = List.filled_by(
+      1 + rng.below(3),
+      i => Payload("noon signal S{step % 3} {step}.{i}".into_bytes()),
+    )
     io.copy_file("ring", "twin")
     var fresh = Appender()
     expect turn(edit feed, "ring", payloads) == turn(edit fresh, "twin", payloads)

@@ -77,6 +77,15 @@ fn salvaged(stdout: Str, reason: Str) -> CommandResult {
   CommandResult { ..refusal("{reason}. Events may be missing"), stdout }
 }
 
+test "a ring that an earlier release wrote takes an incident" with scenarios {
+  with_tool(scene: () => {
+    write_file("ring", junction())
+    expect run_command("incident ring a --from 30")
+      == CommandResult { stdout: "pin a 30 opening 2\n" }
+    expect run_command("read ring --pin a") == CommandResult { stdout: line_28 + line_29 + line_30 }
+  })
+}
+
 test "with both headers lost, read shows the whole events and not a spoiled one" with scenarios {
   with_tool(scene: () => {
     var bytes = junction()

@@ -168,6 +168,16 @@ test "an appender that's left alone doesn't read the slots again" {
   expect scans > 0 and Disk.read_at_yielding.calls.size == scans
 }
 
+test "an incident costs a running appender just one more pass over the slots" {
+  create_with(capacity: 3, events: 0)
+  var appender = Appender()
+  append_with(edit appender, [1, 2])
+  _ = incident("ring", "a", Filter { from: 2 })
+  scans = Disk.read_at_yielding.calls.size
+  for number in 3..9 { append_with(edit appender, [Number(number)]) }
+  expect Disk.read_at_yielding.calls.size == scans + 1
+}
+
 test "a power cut during several events keeps the first few, with no gap" {
   create_with(capacity: 3, events: 3)
   var appender = Appender(), is_acknowledged = true
