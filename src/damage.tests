@@ -4,7 +4,10 @@ import io
 import random
 import ./disks { garbling_disk }
 import ./events { Entry }
-import ./pins { Pin, Pins, Stretch }
+import ./filters { Filter }
+import ./inquiry
+import ./pins { Pin, Stretch }
+import ./ring { Ring }
 import ./slots { Number, Record, SlotIndex }
 import ./store
 
@@ -13,12 +16,12 @@ with Fs, Disk, FileInfo, FileControl = garbling_disk()
 fn slot_at(index: Int) -> Int { 16384 + index * 512 }
 
 // What the store shows, and the bytes behind it.
-data View { events: List<Entry>, lost: List<Stretch>, pins: Pins, spare: Int, bytes: List<u8> }
+data View { events: List<Entry>, lost: List<Stretch>, state: Ring, spare: Int, bytes: List<u8> }
 
 fn look() -> View {
   (state, events) = store.read("ring", _ => true)
   bytes = io.read("ring")
-  View { events, lost: state.lost(), pins: state.pins, spare: state.position.spare, bytes }
+  View { events, lost: state.lost(), state, spare: state.position.spare, bytes }
 }
 
 fn View.holds(self, number: Int) -> Bool { @events.any(event => event.number == number) }
@@ -28,7 +31,10 @@ fn View.slot(self, index: Int) -> [u8] { @bytes[slot_at(index)..slot_at(index + 
 fn View.record(self, index: Int) -> Record? { slots.decode(@slot(index), SlotIndex(index)) }
 
 fn View.has_lost_a_pinned_event(self) -> Bool {
-  @pins.all.any(pin => any number in pin.stretch.first..=pin.stretch.last { not @holds(number) })
+  not @state.openings.broken.is_empty()
+    or @state.pins.all.any(pin => any number in pin.stretch.first..=pin.stretch.last {
+      not @holds(number)
+    })
 }
 
 // An append that finishes leaves the end marker, and none of the blanks that it wrote.
@@ -49,12 +55,44 @@ data Promises {
   events: List<Entry> = [],  // acknowledged, and not yet given up
   newest: Number = 0,
   overwritten: Number = 0,
+  seen: Map<Number, Entry> = Map(),          // every event that the ring has ever shown
+  incidents: List<(Pin, List<Entry>)> = [],  // each with its opening events as it was made
+}
+
+// An incident shows only its own opening events, and is called broken just if one of them is gone.
+fn Promises.check_incidents(edit self, view: View) {
+  @incidents.retain(((pin, _)) => view.state.pins.all.has(pin))
+  for pin in view.state.pins.all {
+    shown = inquiry.kept_by(view.state, pin, view.events)
+      .filter(event => not pin.stretch.has(event.number))
+    if @incidents.first_where(((other, _)) => other == pin) is some((_, opening)) {
+      left = opening.filter(event => view.events.has(event))
+      expect left.all(event => view.state.protects(event.number))
+      expect view.state.openings.broken.has(pin.name) == (left != opening)
+      expect if left == opening { shown == opening } else { shown.all(event => left.has(event)) }
+    } else {
+      expect shown.size == (pin.opening?.count else 0)
+      @incidents.push((pin, shown))
+    }
+  }
+}
+
+// No state shows an event that a later one had replaced, even if that one is gone.
+fn Promises.check_states(edit self, view: View) {
+  for event in view.events { @seen[event.number] = event }
+  for last in view.events {
+    for shown in inquiry.state_of(view.state, view.events, Filter { to: last.number }) {
+      for number in shown.number + 1..=last.number {
+        expect @seen.get(number) is some(later) and later.subject() != shown.subject()
+      }
+    }
+  }
 }
 
 // Every event that was acknowledged reads back, or is named as lost until its turn has passed.
 fn Promises.check(self, view: View) {
   for event in @events {
-    has_had_its_turn = event.number <= @overwritten and not view.pins.protects(event.number)
+    has_had_its_turn = event.number <= @overwritten and not view.state.protects(event.number)
     expect view.events.has(event)
       or (not view.holds(event.number) and (view.calls_lost(event.number) or has_had_its_turn))
   }
@@ -84,15 +122,18 @@ fn run_a_command(edit rng: random.Rng, edit promises: Promises, before: View, st
   if fault == 2 { Disk.failing_changes = [rng.below(10)] }
 
   name = pins.PinName("pin{rng.below(2)}")
-  action = rng.below(6)
+  action = rng.below(7)
   {
     if action == 0 and not before.events.is_empty() {
       first = before.events[rng.below(before.events.size)].number
       store.pin("ring", Pin { name, stretch: Stretch { first, last: first + rng.below(2) } })
     } else if action == 1 {
       store.release("ring", name)
+    } else if action == 2 {
+      number = rng.choice(before.events)?.number
+      _ = store.incident("ring", name, Filter { from: number, to: number })
     } else {
-      payload = slots.Payload("step {step}".into_bytes())
+      payload = slots.Payload("noon signal S{rng.below(3)} step-{step}".into_bytes())
       number = store.append("ring", payload)
       expect number > promises.newest
       promises.newest = number
@@ -111,10 +152,10 @@ fn run_a_command(edit rng: random.Rng, edit promises: Promises, before: View, st
   after = look()
 
   // At most one event has gone, and it's the oldest that wasn't pinned.
-  oldest = before.events.first_where(event => not before.pins.protects(event.number))
+  oldest = before.events.first_where(event => not before.state.protects(event.number))
   gone = before.events.filter(
     event => not after.events.has(event)
-      and (promises.events.has(event) or before.pins.protects(event.number))
+      and (promises.events.has(event) or before.state.protects(event.number))
   )
   if gone.first() is some(event) {
     expect gone.size == 1 and event == oldest
@@ -155,6 +196,8 @@ test "damage, power cuts and disk errors together take only what was damaged" (s
 
     view = look()
     promises.check(view)
+    promises.check_incidents(view)
+    promises.check_states(view)
     expect view.bytes.size == size
   }
 }

@@ -27,6 +27,8 @@ def held():
 run("create", "ring", "--events", str(CAPACITY))
 run("feed", "ring", text=events(1, CAPACITY))
 run("pin", "ring", "inquiry", "7", "9")
+run("incident", "ring", "opened", "--from", "3", "--to", "3")
+PINNED = [1, 2, 3, 7, 8, 9]
 size = os.path.getsize("ring")
 newest = CAPACITY
 
@@ -46,8 +48,8 @@ for _ in range(100):
     numbers = held()
     assert numbers[-1] >= newest + len(acknowledged), (numbers, acknowledged)
     newest = numbers[-1]
-    unpinned = [number for number in range(1, newest + 1) if not 7 <= number <= 9]
-    assert numbers == sorted([7, 8, 9] + unpinned[-(CAPACITY - 3):]), numbers
+    unpinned = [number for number in range(1, newest + 1) if number not in PINNED]
+    assert numbers == sorted(PINNED + unpinned[-(CAPACITY - len(PINNED)):]), numbers
     assert os.path.getsize("ring") == size
 
 assert run("append", "ring", "signal", "S1", "red") == f"{newest + 1}\n"
