@@ -173,6 +173,12 @@ pub fn decode(bytes: [u8]) -> Header? {
       if spells(bytes, header) { all.all == header.pins.all[..i] }
     }
 
+    prove every header: Header {
+      if i < header.pins.all.size {
+        pins.places(header.pins.all[..i]) + pins.places([header.pins.all[i]]) <= pins.max_pins
+      }
+    }
+
     // The header has room to look at a second place, even after the last.
     at = offset_after(all.all)
     all.add(try decode_pin(try bytes.slice(at, at + 2 * place_size))) catch _ { return none }

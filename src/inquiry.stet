@@ -20,9 +20,58 @@ pub Refusal is Shown {
   }
 }
 
+spec fn is_unbroken(state: Ring, from: Int, end: Int) -> Bool {
+  every number: Number {
+    if from <= number < end { ring.holds(state.slots, number) }
+  }
+}
+
+// Whether the ring holds every event in `from..end`, but for those that a whole incident sums up.
+spec fn is_known(state: Ring, from: Int, end: Int) -> Bool {
+  is_unbroken(state, from, end) or any pin in state.pins.all {
+    pin.opening is some(opening)
+      and opening.from <= from
+      and pin.stretch.first <= end
+      and is_unbroken(state, pin.stretch.first, end)
+      and not state.openings.broken.has(pin.name)
+  }
+}
+
+spec fn has_no_repeats(entries: [Entry]) -> Bool {
+  every entry in entries {
+    every other in entries { other.number != entry.number or other == entry }
+  }
+}
+
 // Returns each piece of equipment's latest event, as of the last one that the filter matches.
 // `entries` has the ring's events in order, at least as far as the filter's `to`.
 pub fn state_of(state: Ring, entries: [Entry], filter: Filter) -> List<Entry> fails Refusal {
+  claim succeeds
+    == (entries.last_where(entry => filter.matches(entry)) is some(stop)
+      and (stop.number >= state.position.newest
+        or filter.to == stop.number
+        or ring.holds(state.slots, stop.number + 1)))
+
+  // No missing event can have changed what's shown.
+  claim if succeeds and entries.last_where(entry => filter.matches(entry)) is some(stop) {
+    every entry in result {
+      entries.has(entry)
+        and entry.number <= stop.number
+        and is_known(state, entry.number, stop.number)
+    }
+  }
+
+  // Nor has one that's there.
+  claim if succeeds
+      and has_no_repeats(entries)
+      and entries.last_where(entry => filter.matches(entry)) is some(stop) {
+    every entry in result {
+      every other in entries {
+        if entry.number < other.number <= stop.number { other.subject() != entry.subject() }
+      }
+    }
+  }
+
   last = entries.last_where(entry => filter.matches(entry))?.number else fail :no_match
 
   // The next event might have matched too, had it been here.
@@ -31,6 +80,16 @@ pub fn state_of(state: Ring, entries: [Entry], filter: Filter) -> List<Entry> fa
   }
 
   latest = Set.of(History.of(entries).latest(known_from(state, last), last + 1))
+  prove if has_no_repeats(entries) {
+    every entry in entries {
+      every other in entries {
+        if latest.has(entry.number) and entry.number < other.number <= last {
+          other.subject() != entry.subject()
+        }
+      }
+    }
+  }
+
   var shown = entries.filter(entry => latest.has(entry.number))
   shown.sort_by(entry => (entry.subject().starts_with("points "), entry.subject()))
   shown
@@ -63,6 +122,8 @@ pub fn kept_by(state: Ring, pin: Pin, take entries: List<Entry>) -> List<Entry> 
 // How far to look back from an event. From there on, no piece of equipment's latest event is
 // missing: the log is unbroken, or an incident has kept what mattered of it.
 fn known_from(state: Ring, number: Number) -> Number {
+  claim is_known(state, result, number)
+
   start = run_start(state, number)
   var from = start
   for pin in state.pins.all {
@@ -84,6 +145,8 @@ pub fn broken_behind(state: Ring, number: Number) -> List<Pin> {
 
 // The first of the unbroken run of events that leads up to this one.
 fn run_start(state: Ring, number: Number) -> Number {
+  claim result <= number and is_unbroken(state, result, number)
+
   var start = number
   for held in reverse state.numbers() {
     if held == start - 1 { start = held }

@@ -27,7 +27,17 @@ pub fn history_end(held: Pins) -> Number {
   end
 }
 
+spec fn opens(history: History, pin: Pin, number: Number) -> Bool {
+  pin.opening is some(opening)
+    and opening.from <= number
+    and history.is_latest(number, pin.stretch.first)
+}
+
 pub fn Openings.new(take history: History, held: Pins) -> Openings {
+  claim every number: Number {
+    result.all.has(number) == any pin in held.all { opens(old history, pin, number) }
+  }
+
   var all = Set<Number>(), broken = List<PinName>()
   for pin in held.all {
     opening = pin.opening else continue

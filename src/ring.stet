@@ -105,7 +105,9 @@ pub type Ring {
     if slot is :event(number) { 1 <= number <= @position.newest }
   }
   claim every pin in @pins.all { pin.stretch.last <= @position.newest }
-  claim every number in @openings.all { number < @position.newest }
+  claim every number: Number {
+    if @openings.all.has(number) { number < @position.newest }
+  }
 
   // The queue has each event that isn't pinned once, oldest first, and none that's pinned.
   claim has_only_reusable(@queue.into_list(), @slots, @pins, @openings)

@@ -303,6 +303,32 @@ pub fn pin(path: Path, new_pin: Pin) {
 // Pins the stretch that the filter finds, with its opening events. Returns the incident once it's
 // on the disk, and the ring as it was found.
 pub fn incident(path: Path, name: PinName, filter: Filter) -> (Pin, Ring) {
+  claim if succeeds { has_synced_every_write() }
+
+  // It saves the incident unless it's there already, and no header that it writes drops or changes
+  // another pin.
+  claim if succeeds {
+    (last Writer.write_header(_, saved) returned _ and saved.all.has(result.0))
+      or (last read_header returned found
+        and found.is_mirrored
+        and found.header.pins.all.has(result.0))
+  }
+
+  claim before Writer.write_header(_, saved) {
+    last read_header returned found
+      and (saved == found.header.pins
+        or (last inquiry.incident returned made and saved.all == found.header.pins.all + [made]))
+  }
+
+  // It succeeds only if the ring holds the whole stretch.
+  claim if succeeds {
+    any Writer.open returned writer {
+      every number: Number {
+        if result.0.stretch.has(number) { ring.holds(writer.state.slots, number) }
+      }
+    }
+  }
+
   var writer = Writer.open(path, entry => entry.number <= (filter.to else slots.max_number))
   new_pin = inquiry.incident(writer.state, writer.entries, name, filter)
   if writer.state.first_gap(new_pin.stretch) is some(missing) { fail NotHeld { missing } }
