@@ -54,7 +54,7 @@ pub fn History.latest(self, from: Int, end: Int) -> List<Number> {
   }
 
   var found = List<Number>()
-  for subject, numbers in @by_subject {
+  for _, numbers in @by_subject {
     invariant every number in found { from <= number and @is_latest(number, end) }
 
     invariant every done: List<u8> {
@@ -64,8 +64,6 @@ pub fn History.latest(self, from: Int, end: Int) -> List<Number> {
         found.has(best)
       }
     }
-
-    prove every number: Number { @has(subject, number) == numbers.has(number) }
 
     if highest(numbers, from, end) is some(number) { found.push(number) }
   }
