@@ -20,15 +20,41 @@ and can stay running while others read and pin. `read` prints `NUMBER TIME EQUIP
 
 | Exit code | Meaning |
 |-|-|
-| 1 | Refused: every event is pinned, or the pin or release can't be honored |
+| 1 | Refused: every event is pinned, or a pin, incident, release, state or `--pin` can't be honored |
 | 2 | A wrong command line or input line, or the file couldn't be read or written |
-| 3 | The file is damaged. `read` still prints the whole events, and names the lost ones if it can |
+| 3 | The file is damaged. `read` still prints the whole events, and names the lost ones if it can. For `read` and `state`, this outranks 1 |
 | 101 | The output couldn't be written, for which `feed` gives 2. An event may still have been logged |
 
 A file is unusable if it has the wrong size, has lost both headers, contradicts itself or has a part
 that the disk fails to read. `read` then prints every whole event that's still in its place, and
 `status` just the pins, if a header is whole. Both exit with 3, and warn that events may be missing.
-The commands that write leave it alone, and exit with 3, or with 2 if the disk failed.
+`read --pin` gives only the stretch, and `state` prints nothing and exits with 3. The commands that
+write leave it alone, and exit with 3, or with 2 if the disk failed.
+
+## Working an incident
+
+    ./ringlog read junction.ring --since 2027-01-06T09:20:00Z --name S12
+    ./ringlog incident junction.ring spad-7 --since 2027-01-06T09:30:00Z --until 2027-01-06T09:31:00Z
+    ./ringlog read junction.ring --pin spad-7
+    ./ringlog state junction.ring --until 2027-01-06T09:30:30Z
+
+`read` takes `--from`, `--to`, `--since`, `--until`, `--name` and `--pin`. The bounds are inclusive,
+and an event has to meet every option.
+
+`incident` takes at least one of the first four. It pins the stretch from the first to the last
+event that they match, and its *opening events*: each piece of equipment's latest event before that.
+It acknowledges with a line like `pin spad-7 5-7 opening 3`, and `release` frees it. **An incident
+uses two of the 100 places for pins.** Existing rings can take incidents, but earlier releases won't
+write to a ring while it has one, so restart `feed` with this release first.
+
+`state` takes `--to` and `--until`, and prints each piece of equipment's latest event as of the last
+event that they match. It looks back to the first missing number, and at the opening events of any
+incident that begins in that run. Other equipment is left out. It's refused if the next event is
+gone and isn't beyond `--to`, so use `--to` for the state at the very end of an old incident.
+
+If damage takes an opening event, `read`, `state` and `status` name its incident and exit with 3,
+until that's released. `read --pin` and `state` then leave out the opening events that they can't
+vouch for, which may be all of them. They're still pinned, and plain `read` shows them.
 
 ## How it works
 The file has two copies of a header, which holds the pins, and then a 512-byte slot for each event
@@ -42,16 +68,24 @@ Opening the file reads every slot, and carries on from the highest number that's
 A pin or a release writes each copy of the header, and then the first again to show that both are on
 the disk. Until that's so, no event is written.
 
+The header doesn't list an incident's opening events. It has where they start, their count and the
+sum of their numbers, and each pass over the file finds them again. src/openings.stet says why that
+works.
+
 It relies on the disk to honor a sync, and not to spoil one 512-byte sector as it writes another.
 
 Each event costs a sync, and each command but `feed` a pass over the file. With a million events
 (512 MB) in the system's cache, a command took 0.1 to 0.25 s, and reading them all took 140 MB.
+`state`, `incident` and `read --pin` can take as much memory, and took 0.4 to 0.8 s. A pass is slower
+while the ring still has the events from before an incident. With a million of those, from 5,000
+pieces of equipment, `status` took 0.45 s with one incident and 0.6 s with 50. A running `feed`
+makes one such pass after an incident is made, as it does after a pin.
 
 ## Taking turns
 Commands get the file in the order that they asked for it. Readers share a turn, and a command that
 writes has its own, so it waits only for those that were already under way. Each holds its place by
 a lock that the system drops if it's killed. There's no helper file, so a ring can be copied alone,
-and read where nothing may be written. Log to a local disk on Linux (see NOTES.md).
+and read where nothing may be written. The ring has to be written on Linux, on a local disk.
 
 These were the longest waits over 30 events each from `feed` and `append`, with loops of `status`
 running. The ring had a million events, in the system's cache, and the machine had 4 cores. One
@@ -77,12 +111,20 @@ Reading, given that nothing else changes the file meanwhile:
 - The ring holds every whole event in the file but one in the spare slot, which is never a pinned
   one. The next number is higher than any whole event's, or the end marker's.
 - The ring's pins are those of the header that's in force: the only whole copy, or the later of two.
-- The events named as lost are just the missing ones that are pinned, or that come after the last
-  one overwritten and no later than the newest known.
+- The events named as lost are just the missing ones that are in a pin's stretch, or that come after
+  the last one overwritten and no later than the newest known.
 - A slot and a header each decode to what was encoded, and to nothing if the checksum is wrong. No
   bytes make the slot's decoder panic.
 
-Writing, for every state of the ring that a command has read or a feed has remembered:
+States and incidents, given the ring's events, each once:
+- No event in a state has been replaced by a later one that the ring holds, up to where the state
+  stops. Nor is any event missing in between, unless an incident that's taken to be whole covers it.
+- A state is refused just when nothing matches, or the next event is gone and isn't beyond `--to`.
+- The opening events that are kept are just each piece of equipment's latest, from where an incident
+  says that they start up to its stretch. Those stay the same whichever other events are overwritten.
+
+Writing, for every state of the ring that a command has read or a feed has remembered. Pinned events
+include the opening events that were found:
 - An append writes each event that it's given, with the next number and the ring's new position, and
   answers with that number. The last slot that it writes has the end marker.
 - No write lands on a pinned event that's whole, and a new event is never written over one that's
@@ -94,10 +136,11 @@ Writing, for every state of the ring that a command has read or a feed has remem
 - A pin succeeds only if the ring holds its whole stretch, and then it's in both copies of the
   header. After a release, neither copy has it. No header that's written, even as a repair, drops or
   changes any other pin, and the only whole copy is never overwritten first.
+- An incident too succeeds only if the ring holds its whole stretch, and is then in both copies.
 - Every write stays inside the file, and only `create` can resize, replace or remove one. It only
   saves over a file that it has found to be empty.
-- An append, a pin or a release locks the file before reading it, and succeeds only after all that
-  it wrote has been synced.
+- An append, a pin, an incident or a release locks the file before reading it, and succeeds only
+  after all that it wrote has been synced.
 
 ## Where the proofs stop
 Each proof is about one command's reads and writes. None says what a disk holds after a crash, so
@@ -108,6 +151,10 @@ these are only tested:
 - That an unusable file is salvaged at all, which pins it shows, which events are found when the
   disk fails a read, and that the commands which write leave it alone.
 - That no event is listed twice.
+- Which events the options match, which equipment an event is about, and that a state leaves out
+  nothing that it should show, and is in order.
+- That a valid incident is accepted, with the right stretch and opening, that a pass over the file
+  gathers the events to find that opening in, and that the loss of one is noticed.
 - That commands which run at once take turns, in order, and that a killed one holds nobody up.
 - All that the command reads and prints, and its exit codes.
 
