@@ -318,7 +318,8 @@ fn turn(slot: Slot) -> Int {
 // Puts the next event in the spare slot, and makes the next slot in the queue the spare. Returns
 // what that slot held.
 pub fn Ring.advance(edit self) -> Slot fails Refusal {
-  claim @pins == old @pins and @slots.size == old @slots.size
+  claim @pins == old @pins and identical(@openings, old @openings)
+  claim @slots.size == old @slots.size
   claim if fails { @slots == old @slots and @position == old @position }
 
   // A pinned event is never overwritten.
