@@ -1,7 +1,11 @@
 # Notes
 
 ## Open questions
-None.
+- Should a plain pin be able to take over the name of an incident on the same stretch? The renamed
+  pin is meant to be the only one left, but that would free the incident's opening events, against
+  rules 13 and 14. So for now that rename is refused, as is one between two incidents whose openings
+  damage has made differ. Release the one that isn't needed. The other choice is for the renamed pin
+  to inherit the opening, and so become an incident.
 
 ## Rules that must always hold
 1. A half-written or damaged event is never shown.
@@ -9,7 +13,8 @@ None.
    never given out again. Damage can defeat this, in the one way that's under Limits.
 3. An acknowledged event stays until it's the oldest one that isn't pinned, and its space is needed.
 4. A pinned event is never overwritten. What damage has left of one can be (see Limits).
-5. An acknowledged pin survives any crash, and lasts until it's released.
+5. An acknowledged pin survives any crash, and lasts until it's released, or a renamed pin on the
+   same stretch takes over its name.
 6. When every event is pinned, a new one is refused plainly, and nothing is lost.
 7. The file never changes size.
 8. Damage to one part of the file never hides a whole event that's still in its place.
@@ -22,6 +27,8 @@ None.
 13. Short of damage, an acknowledged incident reads the same until it's released, through any crash
     and any amount of logging. Its opening events are pinned like any other.
 14. If an opening event is lost, the others stay pinned, and no older event is shown in its place.
+15. A rename logs no event and removes none.
+16. Once a rename is acknowledged, the pin has its new name, through any crash.
 
 ## Limits
 The owner has accepted these.
@@ -57,10 +64,13 @@ The owner has accepted these.
   that writes has finished.
 - A running `feed` reads the file again once it has been replaced or changed. Until then it doesn't
   notice decay on the disk, or another program's edit that leaves the file's time as it was.
-- A pin or a release that was interrupted may show in `status`, and still be undone by a second
-  crash, until the next command that writes. Repeat it. Repeating a pin succeeds, unless one of its
-  events has been lost, and repeating a release that took effect is refused.
-- Pins may overlap. A name can't be reused for another stretch until it's released.
+- A pin, a release or a rename that was interrupted may show in `status`, and still be undone by a
+  second crash, until the next command that writes. Repeat it. Repeating a pin succeeds, unless one
+  of its events has been lost, and repeating a release or a rename that took effect is refused.
+- Pins may overlap. A name can't be reused for another stretch until it's released or renamed.
+- A rename exits with 2 if OLD isn't well formed, as `release` does.
+- An incident with `opening 0` has no opening events to lose, so any pin on its stretch can take
+  over its name.
 - Times are kept to the microsecond. `--since` and `--until` drop anything finer, as `--at` does.
 - `--name` matches both a signal and points of that name.
 - `state` only counts an incident that begins at or before the event that it stops at.
