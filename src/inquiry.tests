@@ -305,6 +305,22 @@ test "losing an event between the opening events doesn't harm an incident" with 
   })
 }
 
+test "a renamed incident keeps its opening events, and a loss is reported under its new name"
+    with scenarios {
+  with_junction(() => {
+    succeed(inquiry_7)
+    succeed("rename ring inquiry-7 a")
+    lap_the_ring()
+    expect run_command("read ring --pin a") == shows([1, 3, 4, 5, 6, 7])
+
+    spoil(1)
+    succeed("rename ring a b")
+    lap_the_ring()
+    expect run_command("read ring --pin b")
+      == damaged(shows([3, 4, 5, 6, 7]), lost: "at least one opening event of b")
+  })
+}
+
 test "an unusable file still shows an incident and its stretch" with scenarios {
   with_junction(() => {
     succeed(inquiry_7)

@@ -45,6 +45,8 @@ type Command =
   | pin(file: cli.File, name: PinName, first: EventNumber, last: EventNumber)
   // pin the stretch that the options find, and the state that it began in
   | incident(file: cli.File, name: PinName, IncidentOptions)
+  // give a pin or an incident another name
+  | rename(file: cli.File, old: PinName, new: PinName)
   | release(file: cli.File, name: PinName)  // remove a pin
   | status(file: cli.File)                  // show what the ring holds, and its pins
 
@@ -128,6 +130,7 @@ fn run(command: Command) {
       store.pin(file.path(), Pin { name, stretch: Stretch { first, last } })
     }
     :incident(file, name, options) => make_incident(file.path(), name, options)
+    :rename(file, old_name, new_name) => store.rename(file.path(), old_name, new_name)
     :release(file, name) => store.release(file.path(), name)
     :status(file) => print_status(file.path())
   }

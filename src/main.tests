@@ -217,11 +217,51 @@ test "a pin or a release that can't be honored is refused, and changes nothing" 
   })
 }
 
+test "a renamed pin keeps its position, goes by its new name and frees the old one" with scenarios {
+  with_tool(() => {
+    create_ring(3, events: 3)
+    _ = output_of("pin ring a 1 1")
+    _ = output_of("pin ring b 2 2")
+    events = copy ring_bytes()[slot_at(0)..]
+    expect output_of("rename ring a ref-1") == ""
+    expect ring_bytes()[slot_at(0)..] == events
+    expect output_of("read ring --pin ref-1") == lines_for([1])
+    expect run_command("release ring a") == failure(1, "there's no pin named a")
+
+    _ = output_of("pin ring a 3 3")
+    expect output_of("status ring").ends_with("pinned 3\npin ref-1 1\npin b 2\npin a 3\n")
+    _ = output_of("release ring ref-1")
+    expect output_of("status ring").ends_with("pinned 2\npin b 2\npin a 3\n")
+  })
+}
+
+test "a rename that's refused, or is to the same name, changes nothing" with scenarios {
+  with_tool(() => {
+    create_ring(3, events: 3)
+    _ = output_of("pin ring a 1 2")
+    _ = output_of("pin ring b 1 3")
+    before = ring_bytes()
+    expect output_of("rename ring a a") == ""
+    expect run_command("rename ring a b") == failure(1, "there's already a pin named b, on 1-3")
+    for new_name in ["a", "c", "d"] {
+      expect run_command("rename ring c {new_name}") == failure(1, "there's no pin named c")
+    }
+
+    for names in ["a", "a ''", "a 'ref 1'", "a {"x".repeat(61)}", "'' c"] {
+      expect run_command("rename ring {names}").exit_code == 2
+    }
+
+    expect ring_bytes() == before
+    expect output_of("rename ring a {"x".repeat(60)}") == ""
+  })
+}
+
 // Commands that may run at the same time, on a ring that holds 1 and 2 and has a pin on 2.
 table Change | arguments: Str {
   append     | "append ring points P1 normal --at 2027-01-06T10:00:00Z"
   pin        | "pin ring b 1 1"
   incident   | "incident ring c --from 2"
+  rename     | "rename ring a b"
   release    | "release ring a"
 }
 
@@ -374,6 +414,18 @@ test "what's left of a damaged pinned event is kept until the release" with scen
   })
 }
 
+test "a pin can be renamed after one of its events is lost" with scenarios {
+  with_tool(() => {
+    create_ring(3, events: 3)
+    _ = output_of("pin ring a 1 2")
+    flip_bit(slot_at(1) + 40)
+    events = copy ring_bytes()[slot_at(0)..]
+    expect output_of("rename ring a b") == ""
+    expect ring_bytes()[slot_at(0)..] == events
+    expect run_command("read ring --pin b") == damaged_read([1], slots: 1, lost: "2")
+  })
+}
+
 test "a pin survives damage to either header, which the next write mends" with scenarios {
   with_tool(() => {
     create_pinned_ring()
@@ -443,6 +495,20 @@ test "a technician can pin while a feed is running, and the feed respects it" wi
     process.type_text(input_for(7, 7))
     expect process.wait_for_exit(1s) == 1 and process.stdout() == numbers_from(1, 6)
     expect output_of("read ring") == lines_for([1, 2, 6])
+  })
+}
+
+test "a running feed carries on after a rename, and steps around the pin" with scenarios {
+  with_tool(() => {
+    create_pinned_ring()
+    process = start_command("feed ring")
+    process.type_text(input_for(3, 3))
+    expect becomes_true(1s, () => process.stdout() == numbers_from(3, 3))
+
+    _ = output_of("rename ring a b")
+    process.type_text(input_for(4, 6))
+    expect becomes_true(1s, () => process.stdout() == numbers_from(3, 6))
+    expect output_of("read ring --pin b") == lines_for([2])
   })
 }
 

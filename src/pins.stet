@@ -98,6 +98,13 @@ pub fn Pins.add(edit self, pin: Pin) fails PinRefusal {
   @all.push(pin)
 }
 
+pub fn Pins.rename(edit self, old_name: PinName, new_name: PinName) fails PinRefusal {
+  at = @all.find_where(pin => pin.name == old_name) else fail :unknown(old_name)
+  if new_name == old_name { return }
+  if @all.first_where(pin => pin.name == new_name) is some(other) { fail :name_taken(other) }
+  @all[at].name = new_name
+}
+
 pub fn Pins.release(edit self, name: PinName) fails PinRefusal {
   claim succeeds == (old @all).any(pin => pin.name == name)
   claim @all == (old @all).filter(pin => pin.name != name)

@@ -50,3 +50,12 @@ test "an incident takes two places, and can't share a name with a plain pin" {
   expect pins.add(pin("a", 1, 1)) fails :name_taken(_)
   expect pins.add(pin("more", 1, 1)) fails :no_room
 }
+
+test "a rename needs no free place" {
+  var pins = Pins()
+  pins.add(incident("a"))
+  for n in 1..=98 { pins.add(pin("p{n}", n, n)) }
+  pins.rename("a", "b")
+  pins.rename("p1", "a")
+  expect pins.all.size == 99 and pins.all[..2] == [incident("b"), pin("a", 1, 1)]
+}

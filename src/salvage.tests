@@ -293,6 +293,8 @@ fn check_wreck(edit rng: random.Rng, sample: Sample, wreck: Wreck) {
       "feed ring",
       "pin ring b 1 1",
       "incident ring b --from 1",
+      "rename ring a b",
+      "rename ring a a",
       "release ring a",
     ] {
       result = run_command(command, input: "signal S1 red\n")

@@ -338,6 +338,14 @@ pub fn incident(path: Path, name: PinName, filter: Filter) -> (Pin, Ring) {
   (new_pin, take writer.state)
 }
 
+// It doesn't look at the pin's events, so it works even if some are lost.
+pub fn rename(path: Path, old_name: PinName, new_name: PinName) {
+  var writer = Writer.open(path, _ => false)
+  var pins = copy writer.state.pins
+  pins.rename(old_name, new_name)
+  if pins != writer.state.pins { writer.write_header(pins) }
+}
+
 pub fn release(path: Path, name: PinName) {
   claim if succeeds { has_synced_every_write() }
 
