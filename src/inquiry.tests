@@ -321,6 +321,75 @@ test "a renamed incident keeps its opening events, and a loss is reported under 
   })
 }
 
+test "pins take their inquiries' references, and one of two on a stretch is left" with scenarios {
+  scenarios.run(main.main, autostart: false, () => {
+    succeed("create ring --events 8")
+    feed([
+      "2027-01-06T09:00:00.000Z points P4 normal",
+      "2027-01-06T09:05:00.000Z signal S12 green",
+      "2027-01-06T09:10:00.000Z signal S12 red",
+      "2027-01-06T09:15:00.000Z points P4 reverse",
+      "2027-01-06T09:20:00.000Z signal S12 yellow",
+      "2027-01-06T09:30:00.000Z signal S14 yellow",
+      "2027-01-06T09:31:00.000Z signal S12 green",
+    ])
+    succeed("pin ring monday 1 2")
+    expect run_command("incident ring spad --from 6 --to 7") == says("pin spad 6-7 opening 2")
+    succeed("pin ring ref-41 1 2")
+    expect run_command("rename ring spad ref-42") == CommandResult {}
+    expect run_command("rename ring monday ref-41") == CommandResult {}
+    expect run_command("status ring")
+      == says("capacity 8\nevents 7\nnext 8\npinned 6\npin ref-41 1-2\npin ref-42 6-7 opening 2")
+  })
+}
+
+test "an incident takes over from a plain pin, or from a later incident" with scenarios {
+  with_junction(() => {
+    succeed(inquiry_7)
+    lap_the_ring()
+    succeed(each("pin ring a 5 7", "incident ring a --from 5 --to 7"))
+    succeed("rename ring inquiry-7 a")
+    lap_the_ring()
+    expect run_command("status ring").stdout.ends_with("pinned 6\npin a 5-7 opening 3\n")
+    expect run_command("read ring --pin a") == shows([1, 3, 4, 5, 6, 7])
+  })
+}
+
+fn would_lose_opening(name: Str) -> CommandResult {
+  refusal("the incident {name} would lose its opening events. Release the pin that isn't needed")
+}
+
+test "a plain pin only takes over from an incident that has no opening events" with scenarios {
+  with_junction(() => {
+    succeed(inquiry_7)
+    succeed("pin ring a 5 7")
+    before = ring_bytes()
+    expect run_command("rename ring a inquiry-7") == would_lose_opening("inquiry-7")
+    expect ring_bytes() == before
+
+    expect run_command("incident ring b --to 2") == says("pin b 1-2 opening 0")
+    succeed("pin ring c 1 2")
+    succeed("rename ring c b")
+    expect run_command("status ring").stdout.ends_with("opening 3\npin a 5-7\npin b 1-2\n")
+  })
+}
+
+test "after damage, an incident only takes over from one with the same opening" with scenarios {
+  with_junction(() => {
+    succeed(inquiry_7)
+    succeed("incident ring twin --from 5 --to 7")
+    spoil(3)
+    expect run_command("incident ring later --from 5 --to 7").stdout == "pin later 5-7 opening 1\n"
+
+    // Only the twins keep event 1, and only the later one can vouch for event 4.
+    expect run_command("rename ring later twin") == would_lose_opening("twin")
+    expect run_command("rename ring twin later") == would_lose_opening("later")
+    succeed("rename ring twin inquiry-7")
+    expect run_command("status ring").stdout
+      .ends_with("pinned 5\npin inquiry-7 5-7 opening 3\npin later 5-7 opening 1\n")
+  })
+}
+
 test "an unusable file still shows an incident and its stretch" with scenarios {
   with_junction(() => {
     succeed(inquiry_7)

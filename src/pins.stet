@@ -39,7 +39,12 @@ pub Pin is Shown {
 // How many of the header's places these pins take.
 pub fn places(all: [Pin]) -> Int { all.size + all.count(pin => pin.opening is not none) }
 
-pub type PinRefusal = name_taken(Pin) | too_many | no_room | unknown(PinName)
+pub type PinRefusal =
+  | name_taken(Pin)
+  | too_many
+  | no_room
+  | unknown(PinName)
+  | would_lose_opening(PinName)
 
 pub PinRefusal is Shown {
   fn text(self) -> Text {
@@ -49,6 +54,8 @@ pub PinRefusal is Shown {
       :no_room =>
         "there's no room: a ring has {max_pins} places for pins, and an incident takes two"
       :unknown(name) => "there's no pin named {name}"
+      :would_lose_opening(name) =>
+        "the incident {name} would lose its opening events. Release the pin that isn't needed"
     }
   }
 }
@@ -98,10 +105,21 @@ pub fn Pins.add(edit self, pin: Pin) fails PinRefusal {
   @all.push(pin)
 }
 
+// If a pin on the same stretch has the new name, that one goes, unless opening events would go too.
 pub fn Pins.rename(edit self, old_name: PinName, new_name: PinName) fails PinRefusal {
-  at = @all.find_where(pin => pin.name == old_name) else fail :unknown(old_name)
+  var at = @all.find_where(pin => pin.name == old_name) else fail :unknown(old_name)
   if new_name == old_name { return }
-  if @all.first_where(pin => pin.name == new_name) is some(other) { fail :name_taken(other) }
+  if @all.find_where(pin => pin.name == new_name) is some(other_at) {
+    other = @all[other_at]
+    if other.stretch != @all[at].stretch { fail :name_taken(other) }
+    if other.opening is some(opening) and opening.count > 0 and @all[at].opening != opening {
+      fail :would_lose_opening(new_name)
+    }
+
+    @all.remove(other_at)
+    if other_at < at { at -= 1 }
+  }
+
   @all[at].name = new_name
 }
 

@@ -59,3 +59,14 @@ test "a rename needs no free place" {
   pins.rename("p1", "a")
   expect pins.all.size == 99 and pins.all[..2] == [incident("b"), pin("a", 1, 1)]
 }
+
+test "a renamed pin takes over from one on the same stretch, in its own position" {
+  var pins = Pins()
+  for added in [pin("a", 1, 2), pin("between", 3, 3), pin("b", 1, 2)] { pins.add(added) }
+  (old_name, new_name, expected) = each<(PinName, PinName, List<Pin>)>(
+    ("a", "b", [pin("b", 1, 2), pin("between", 3, 3)]),
+    ("b", "a", [pin("between", 3, 3), pin("a", 1, 2)]),
+  )
+  pins.rename(old_name, new_name)
+  expect pins.all == expected
+}
