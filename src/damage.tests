@@ -6,7 +6,7 @@ import ./disks { garbling_disk }
 import ./events { Entry }
 import ./filters { Filter }
 import ./inquiry
-import ./pins { Pin, Stretch }
+import ./pins { Pin, PinName, Stretch }
 import ./ring { Ring }
 import ./slots { Number, Record, SlotIndex }
 import ./store
@@ -77,6 +77,20 @@ fn Promises.check_incidents(edit self, view: View) {
   }
 }
 
+// A rename frees no event, and an incident is held to the same promises under its new name.
+fn Promises.check_rename(edit self, before: View, after: View, name: PinName, new_name: PinName) {
+  expect after.events.all(event => before.events.has(event))
+  for event in before.events {
+    expect after.state.protects(event.number) == before.state.protects(event.number)
+  }
+
+  if after.state.pins == before.state.pins { return }
+  @incidents.retain(((pin, _)) => pin.name != new_name)
+  for edit incident in @incidents {
+    if incident.0.name == name { incident.0.name = new_name }
+  }
+}
+
 // No state shows an event that a later one had replaced, even if that one is gone.
 fn Promises.check_states(edit self, view: View) {
   for event in view.events { @seen[event.number] = event }
@@ -121,8 +135,9 @@ fn run_a_command(edit rng: random.Rng, edit promises: Promises, before: View, st
   if fault < 2 { Disk.power_loss_after = rng.below(10) }
   if fault == 2 { Disk.failing_changes = [rng.below(10)] }
 
-  name = pins.PinName("pin{rng.below(2)}")
-  action = rng.below(7)
+  name = PinName("pin{rng.below(2)}")
+  new_name = PinName("pin{rng.below(2)}")
+  action = rng.below(8)
   {
     if action == 0 and not before.events.is_empty() {
       first = before.events[rng.below(before.events.size)].number
@@ -132,6 +147,8 @@ fn run_a_command(edit rng: random.Rng, edit promises: Promises, before: View, st
     } else if action == 2 {
       number = rng.choice(before.events)?.number
       _ = store.incident("ring", name, Filter { from: number, to: number })
+    } else if action == 3 {
+      store.rename("ring", name, new_name)
     } else {
       payload = slots.Payload("noon signal S{rng.below(3)} step-{step}".into_bytes())
       number = store.append("ring", payload)
@@ -150,6 +167,7 @@ fn run_a_command(edit rng: random.Rng, edit promises: Promises, before: View, st
   Disk.failing_changes = []
   if fault < 2 { Disk.restart(rng.below(256)) }
   after = look()
+  if action == 3 { promises.check_rename(before, after, name, new_name) }
 
   // At most one event has gone, and it's the oldest that wasn't pinned.
   oldest = before.events.first_where(event => not before.state.protects(event.number))

@@ -24,6 +24,7 @@ type Action =
   | feed
   | pin(Name, age: Small, more: Small)
   | incident(Name, age: Small, more: Small, until: Small)
+  | rename(Name, to: Name)
   | release(Name)
 
 type Fault = no_fault | power_cut(after: Operation, seed: u8) | disk_error(after: Operation)
@@ -110,6 +111,19 @@ fn Model.after(self, action: Action, capacity: Int) -> Model? {
       opening = latest_of(@behind(first).filter(number => number < first)).sorted()
       next.pins.push(ModelPin { name: name.name, first, last, opening })
     }
+    :rename(name, to) => {
+      renamed = try @pins.first_where(pin => pin.name == name.name)
+      if @pins.first_where(pin => pin.name == to.name) is some(other) {
+        if (other.first, other.last) != (renamed.first, renamed.last) { return none }
+        if other.opening?.any(number => renamed.opening?.has(number) != true) == true {
+          return none
+        }
+      }
+
+      next.pins = @pins
+        .filter(pin => pin == renamed or pin.name != to.name)
+        .map(pin => if pin == renamed { ModelPin { ..pin, name: to.name } } else { pin })
+    }
     :release(name) => next.pins.remove(try @pins.find_where(pin => pin.name == name.name))
   }
 
@@ -134,6 +148,7 @@ fn perform(action: Action, model: Model, edit appender: store.Appender) {
       (from, to) = model.stretch(age, more)
       _ = store.incident("ring", name.name, Filter { from, to, until: Moment.from_seconds(until) })
     }
+    :rename(name, to) => store.rename("ring", name.name, to.name)
     :release(name) => store.release("ring", name.name)
   }
 }
@@ -229,11 +244,12 @@ test "the store agrees with a plain list over many laps" (seed: u8) {
   var rng = random.new(seed)
   steps = List.filled_by(150, _ => {
     name = Name.all[rng.below(3)]
-    action: Action = match rng.below(10) {
+    action: Action = match rng.below(11) {
       0 | 1 => :pin(name, rng.below(4), rng.below(4))
       2 => :release(name)
       3 | 4 | 5 => :feed
       6 | 7 => :incident(name, rng.below(4), rng.below(4), rng.below(4))
+      8 => :rename(name, Name.all[rng.below(3)])
       else => :append
     }
 
@@ -247,4 +263,20 @@ test "the store agrees with a plain list over many laps" (seed: u8) {
   })
 
   check_against_model(1 + rng.below(12), steps)
+}
+
+// Generated pins seldom share a stretch.
+test "the store agrees with a plain list as pins on one stretch are renamed" (fault: Fault) {
+  appends: List<Action> = List.filled(6, :append)
+  actions = appends
+    + [each<Action>(:pin(:a, 0, 1), :incident(:a, 0, 1, 3))]
+    + [:pin(:c, 0, 0)]
+    + [each<Action>(:pin(:b, 0, 1), :incident(:b, 0, 1, 3))]
+    + appends
+    + [each<Action>(:rename(:a, :b), :rename(:b, :a))]
+    + appends
+  check_against_model(7, actions.map(action => Step {
+    action,
+    fault: if action is :rename(_, _) { fault } else { :no_fault },
+  }))
 }

@@ -14,7 +14,7 @@ import ./ring
 
 with Fs, Disk, FileInfo, FileControl = FakeDisk.new()
 
-type Change = nothing | append | pin | incident | release | damage | rearrange | restore
+type Change = nothing | append | pin | incident | rename | release | damage | rearrange | restore
 
 fn slot_at(index: Int) -> Int { 16384 + index * slot_size }
 
@@ -53,6 +53,7 @@ fn change_the_file(edit rng: random.Rng, earlier: [List<u8>]) {
       number = rng.choice(events)?.number
       _ = store.incident("ring", name, Filter { from: number, to: number })
     }
+    :rename => store.rename("ring", name, "pin{rng.below(2)}")
     :release => store.release("ring", name)
     :damage => {
       bytes[slot_at(a) + 40] ^= 1

@@ -125,6 +125,43 @@ test "a pin whose sync failed doesn't put an earlier pin at risk" {
   expect pin_names().first_items(before.size) == before
 }
 
+test "two power cuts in a row, as pins are renamed, undo no rename that was acknowledged" {
+  create_with(capacity: 2, events: 2)
+  add_many_pins()
+  var acknowledged = pin_names()
+  for (old_name, new_name) in [
+    (PinName("old11"), PinName("old0")),
+    (PinName("old1"), PinName("a")),
+  ] {
+    before = pin_names()
+    renamed = before
+      .filter(name => name != new_name)
+      .map(name => if name == old_name { new_name } else { name })
+    Disk.power_loss_after = each(0..14)
+    {
+      rename("ring", old_name, new_name)
+      acknowledged = renamed
+    } catch io.Error(_) {}
+
+    Disk.restart(each(0, 1, 2, garbles))
+    after = pin_names()
+    expect after == renamed
+      or after == acknowledged
+      or (after == before and acknowledged != renamed)
+    expect held() == [1, 2]
+  }
+}
+
+test "renaming a pin to its own name makes an interrupted rename safe" {
+  create_with(capacity: 2, events: 2)
+  pin("ring", Pin { name: "a", stretch: Stretch { first: 1, last: 1 } })
+  Disk.failing_changes = [each(2, 4, 6)]  // The sync of each of the three writes.
+  expect rename("ring", "a", "b") fails io.Error { .. }
+  rename("ring", "b", "b")
+  Disk.restart(each(0, 1, garbles))
+  expect pin_names() == ["b"]
+}
+
 test "an event whose sync failed is saved again, even if a damaged slot comes next" {
   create_with(capacity: 9, events: 17)  // Event 18 goes in the last slot of a block.
   spoil_slot(8)
