@@ -105,8 +105,45 @@ pub fn Pins.add(edit self, pin: Pin) fails PinRefusal {
   @all.push(pin)
 }
 
+// The pins after a rename, in the same order. Any other that had the new name is gone.
+spec fn renamed(all: [Pin], old_name: PinName, new_name: PinName) -> List<Pin> {
+  all
+    .filter(pin => pin.name == old_name or pin.name != new_name)
+    .map(pin => if pin.name == old_name { Pin { ..pin, name: new_name } } else { pin })
+}
+
+spec fn can_rename(all: [Pin], old_name: PinName, new_name: PinName) -> Bool {
+  any pin in all {
+    pin.name == old_name and every other in all {
+      if other.name == new_name {
+        other.stretch == pin.stretch
+          and ((other.opening?.count else 0) == 0 or other.opening == pin.opening)
+      }
+    }
+  }
+}
+
+pub spec fn is_renamed(earlier: [Pin], later: [Pin], old_name: PinName, new_name: PinName) -> Bool {
+  can_rename(earlier, old_name, new_name) and later == renamed(earlier, old_name, new_name)
+}
+
 // If a pin on the same stretch has the new name, that one goes, unless opening events would go too.
 pub fn Pins.rename(edit self, old_name: PinName, new_name: PinName) fails PinRefusal {
+  claim succeeds == can_rename(old @all, old_name, new_name)
+  claim @all == if succeeds { renamed(old @all, old_name, new_name) } else { old @all }
+  claim if succeeds {
+    any pin in @all { pin.name == new_name }
+  }
+
+  // Every name but the old one still has its stretch, and its opening events.
+  claim every earlier in old @all {
+    any pin in @all {
+      pin.name == (if succeeds and earlier.name == old_name { new_name } else { earlier.name })
+        and pin.stretch == earlier.stretch
+        and if earlier.opening is some(opening) and opening.count > 0 { pin.opening == opening }
+    }
+  }
+
   var at = @all.find_where(pin => pin.name == old_name) else fail :unknown(old_name)
   if new_name == old_name { return }
   if @all.find_where(pin => pin.name == new_name) is some(other_at) {

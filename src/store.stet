@@ -340,6 +340,27 @@ pub fn incident(path: Path, name: PinName, filter: Filter) -> (Pin, Ring) {
 
 // It doesn't look at the pin's events, so it works even if some are lost.
 pub fn rename(path: Path, old_name: PinName, new_name: PinName) {
+  claim if succeeds { has_synced_every_write() }
+
+  // It saves the pins with the new name, unless both copies of the header have them already.
+  claim if succeeds {
+    last read_header returned found
+      and ((last Writer.write_header(_, saved) returned _
+          and pins.is_renamed(found.header.pins.all, saved.all, old_name, new_name))
+        or (found.is_mirrored
+          and pins.is_renamed(found.header.pins.all, found.header.pins.all, old_name, new_name)))
+  }
+
+  claim before Writer.write_header(_, saved) {
+    last read_header returned found
+      and (saved == found.header.pins
+        or pins.is_renamed(found.header.pins.all, saved.all, old_name, new_name))
+  }
+
+  // It writes no slot, but to finish what the last run left undone.
+  claim Writer.write_event never called
+  claim never uses Writer.write_slot except [Writer.open]
+
   var writer = Writer.open(path, _ => false)
   var pins = copy writer.state.pins
   pins.rename(old_name, new_name)
