@@ -77,10 +77,12 @@ fn Promises.check_incidents(edit self, view: View) {
   }
 }
 
-// A rename frees no event, and an incident is held to the same promises under its new name.
+// A rename adds, removes and frees no event, though a power cut may take an unacknowledged one. An
+// incident is held to the same promises under its new name.
 fn Promises.check_rename(edit self, before: View, after: View, name: PinName, new_name: PinName) {
   expect after.events.all(event => before.events.has(event))
   for event in before.events {
+    expect after.events.has(event) or not @events.has(event)
     expect after.state.protects(event.number) == before.state.protects(event.number)
   }
 

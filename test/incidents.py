@@ -43,8 +43,9 @@ firsts = range(EVENTS - 500, EVENTS, 10)
 with subprocess.Popen([PROGRAM, "feed", "ring"], stdin=subprocess.PIPE, stdout=subprocess.PIPE, text=True) as feed:
     lap("first lap")
     for first in firsts:
-        line = run("incident", "ring", f"i{first}", "--from", first, "--to", first + 1)
-        assert line == f"pin i{first} {first}-{first + 1} opening {len(state_after(first - 1))}\n", line
+        line = run("incident", "ring", "draft", "--from", first, "--to", first + 1)
+        assert line == f"pin draft {first}-{first + 1} opening {len(state_after(first - 1))}\n", line
+        assert run("rename", "ring", "draft", f"i{first}") == ""
     lap("second lap")
 
 assert subprocess.run([PROGRAM, "incident", "ring", "more", "--from", str(2 * EVENTS)]).returncode == 1

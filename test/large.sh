@@ -9,6 +9,9 @@ changes() { seq "$1" "$2" | sed 's/.*/signal S& red/'; }
 "$PROGRAM" create ring --events "$events"
 changes 1 "$events" | "$PROGRAM" feed ring > out
 for n in $(seq 100); do "$PROGRAM" pin ring "inquiry-$n" "$((n * 10))" "$((n * 10))"; done
+"$PROGRAM" status ring | sed 's/inquiry-/ref-/' > expected
+for n in $(seq 100); do "$PROGRAM" rename ring "inquiry-$n" "ref-$n"; done
+"$PROGRAM" status ring | cmp expected -
 changes "$((events + 1))" "$((events * 2))" | "$PROGRAM" feed ring >> out
 seq "$((events * 2))" | cmp - out
 
