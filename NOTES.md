@@ -68,6 +68,8 @@ The owner has accepted these.
   second crash, until the next command that writes. Repeat it. Repeating a pin succeeds, unless one
   of its events has been lost, and repeating a release or a rename that took effect is refused.
 - Pins may overlap. A name can't be reused for another stretch until it's released or renamed.
+- Like any command that writes, a rename first finishes an interrupted write, even if it's refused
+  or is to the same name.
 - A rename exits with 2 if OLD isn't well formed, as `release` does.
 - An incident with `opening 0` has no opening events to lose, so any pin on its stretch can take
   over its name.

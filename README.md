@@ -12,15 +12,17 @@ Build it with `stet build -o ringlog`. Then:
     ./ringlog pin junction.ring inquiry-7 2 3
     ./ringlog read junction.ring --from 2 --to 3
     ./ringlog status junction.ring
-    ./ringlog release junction.ring inquiry-7
+    ./ringlog rename junction.ring inquiry-7 ref-41
+    ./ringlog release junction.ring ref-41
 
-`append` and `feed` acknowledge an event by printing its number, once it's on the disk. `pin` and
-`release` acknowledge by exiting with 0. `feed` takes lines of `[TIME] signal|points NAME STATE`,
-and can stay running while others read and pin. `read` prints `NUMBER TIME EQUIPMENT NAME STATE`.
+`append` and `feed` acknowledge an event by printing its number, once it's on the disk. `pin`,
+`rename` and `release` acknowledge by exiting with 0. `feed` takes lines of
+`[TIME] signal|points NAME STATE`, and can stay running while others read and pin. `read` prints
+`NUMBER TIME EQUIPMENT NAME STATE`.
 
 | Exit code | Meaning |
 |-|-|
-| 1 | Refused: every event is pinned, or a pin, incident, release, state or `--pin` can't be honored |
+| 1 | Refused: every event is pinned, or a pin, incident, rename, release, state or `--pin` can't be honored |
 | 2 | A wrong command line or input line, or the file couldn't be read or written |
 | 3 | The file is damaged. `read` still prints the whole events, and names the lost ones if it can. For `read` and `state`, this outranks 1 |
 | 101 | The output couldn't be written, for which `feed` gives 2. An event may still have been logged |
@@ -56,6 +58,16 @@ If damage takes an opening event, `read`, `state` and `status` name its incident
 until that's released. `read --pin` and `state` then leave out the opening events that they can't
 vouch for, which may be all of them. They're still pinned, and plain `read` shows them.
 
+## Renaming a pin
+`rename FILE OLD NEW` gives a pin or an incident another name, and frees the old one. It keeps its
+position in `status`, needs no free place, and works even if some of its events are lost.
+
+If NEW names a pin on the same stretch, the renamed one takes over from it. If it names one on
+another stretch, the rename is refused. **It's also refused if NEW is an incident with opening
+events, unless OLD is an incident with the same opening,** since they would go with it. Release the
+one that isn't needed. Two incidents on one stretch have the same opening, unless an opening event
+was lost before the second was made.
+
 ## How it works
 The file has two copies of a header, which holds the pins, and then a 512-byte slot for each event
 and one to spare. Everything has a CRC-32C. src/headers.stet and src/slots.stet give the layouts.
@@ -65,8 +77,8 @@ oldest event that isn't pinned. So a torn write harms nothing, even as the ring 
 marker then goes in the new spare, which lets damage to the newest event be told from a torn write.
 Opening the file reads every slot, and carries on from the highest number that's whole.
 
-A pin or a release writes each copy of the header, and then the first again to show that both are on
-the disk. Until that's so, no event is written.
+A pin, a rename or a release writes each copy of the header, and then the first again to show that
+both are on the disk. Until that's so, no event is written.
 
 The header doesn't list an incident's opening events. It has where they start, their count and the
 sum of their numbers, and each pass over the file finds them again. src/openings.stet says why that
@@ -137,17 +149,23 @@ include the opening events that were found:
   header. After a release, neither copy has it. No header that's written, even as a repair, drops or
   changes any other pin, and the only whole copy is never overwritten first.
 - An incident too succeeds only if the ring holds its whole stretch, and is then in both copies.
+- A rename succeeds only if OLD exists and may take over from any pin named NEW. Both copies then
+  have the pin under NEW, in the same order, and all the others but that one unchanged. Each name
+  other than OLD keeps its stretch and its record of any opening events. A rename logs no event, and
+  only writes a slot as every writing command does, to mend the end of the log.
 - Every write stays inside the file, and only `create` can resize, replace or remove one. It only
   saves over a file that it has found to be empty.
-- An append, a pin, an incident or a release locks the file before reading it, and succeeds only
-  after all that it wrote has been synced.
+- An append, a pin, an incident, a rename or a release locks the file before reading it, and
+  succeeds only after all that it wrote has been synced.
 
 ## Where the proofs stop
 Each proof is about one command's reads and writes. None says what a disk holds after a crash, so
 these are only tested:
 - Surviving kills, power cuts and failed syncs, and that an acknowledged number isn't used again.
 - That the ring which a feed remembers still matches the file's slots.
-- That the store accepts a valid file, event, pin or release, and that `create` makes a valid file.
+- That the store accepts a valid file, event, pin, rename or release, and that `create` makes a
+  valid file.
+- That the log reads the same after a rename.
 - That an unusable file is salvaged at all, which pins it shows, which events are found when the
   disk fails a read, and that the commands which write leave it alone.
 - That no event is listed twice.
