@@ -115,66 +115,71 @@ While a `feed` worked through a backlog of 20,000 events among three loops, no `
 0.51 s.
 
 ## What's proved
-Reading, given that nothing else changes the file meanwhile:
-- The store's read gives just the wanted events that the ring holds, in order of number, each with
-  the text of a slot whose checksum is right. It writes nothing.
-- What it salvages from an unusable file is wanted, in order, and from slots whose checksums are
-  right. Unless the disk fails a read, that has every wanted event whose slot is whole and in place.
-- The ring holds every whole event in the file but one in the spare slot, which is never a pinned
-  one. The next number is higher than any whole event's, or the end marker's.
-- The ring's pins are those of the header that's in force: the only whole copy, or the later of two.
+Each proof is about one command's reads and writes, given that nothing else changes the file
+meanwhile. None says what a disk holds after a crash, or covers what the command prints. The *spare*
+is the slot that the next event goes in. An event that's still there has been given up.
+
+Reading:
+- A read gives just the events that it was asked for, in order of number, each from a slot whose
+  checksum is right. It writes nothing.
+- It passes over no whole event but one in the spare, and that's never in a pin's stretch.
+- From an unusable file too, it gives only such events, in order. Unless the disk fails a read, it
+  misses none whose slot is whole and in place.
+- The next number is higher than any whole event's, or the end marker's.
+- The pins come from the only whole copy of the header, or the later of two.
 - The events named as lost are just the missing ones that are in a pin's stretch, or that come after
   the last one overwritten and no later than the newest known.
-- A slot and a header each decode to what was encoded, and to nothing if the checksum is wrong. No
-  bytes make the slot's decoder panic.
+- A slot or a header reads back as it was written, and is rejected if its checksum is wrong. No
+  bytes in a slot can make its decoder panic.
 
-States and incidents, given the ring's events, each once:
-- No event in a state has been replaced by a later one that the ring holds, up to where the state
-  stops. Nor is any event missing in between, unless an incident that's taken to be whole covers it.
+States and incidents:
+- A state never shows an event that a later one in the ring had replaced by then.
+- Nor is any event missing between one that it shows and where it stops, unless an incident's
+  opening events stand in for that part, and no loss of one has been noticed.
 - A state is refused just when nothing matches, or the next event is gone and isn't beyond `--to`.
-- The opening events that are kept are just each piece of equipment's latest, from where an incident
-  says that they start up to its stretch. Those stay the same whichever other events are overwritten.
+- The rule for opening events picks each piece of equipment's latest, from where the incident says
+  that they start up to its stretch. It picks the same ones whichever others are overwritten.
 
-Writing, for every state of the ring that a command has read or a feed has remembered. Pinned events
-include the opening events that were found:
-- An append writes each event that it's given, with the next number and the ring's new position, and
-  answers with that number. The last slot that it writes has the end marker.
-- No write lands on a pinned event that's whole, and a new event is never written over one that's
-  held.
+Writing:
+- An append writes each event with the next number, and answers with that number. It writes the end
+  marker last.
+- No write lands on a whole event that's in a pin's stretch, or that was found to be an opening
+  event. A new event only goes in the spare.
 - An event is given up only when no slot is blank and every older one is pinned. Damaged slots go
   before any event, but while a pinned event is lost, none is reused but the spare.
 - An append is refused as full only when no slot is blank, every event is pinned, and any damaged
   slots are being kept. An append never adds to the lost events.
-- A pin succeeds only if the ring holds its whole stretch, and then it's in both copies of the
-  header. After a release, neither copy has it. No header that's written, even as a repair, drops or
-  changes any other pin, and the only whole copy is never overwritten first.
-- An incident too succeeds only if the ring holds its whole stretch, and is then in both copies.
-- A rename succeeds only if OLD exists and may take over from any pin named NEW. Both copies then
-  have the pin under NEW, in the same order, and all the others but that one unchanged. Each name
-  other than OLD keeps its stretch and its record of any opening events. A rename logs no event, and
-  only writes a slot as every writing command does, to mend the end of the log.
+- A pin or an incident succeeds only if the ring holds its whole stretch, and then it's in both
+  copies of the header. After a release, neither copy has it.
+- A rename succeeds only if OLD exists, and any pin named NEW is on the same stretch and would lose
+  no opening events. Both copies then have the pin under NEW, in the same order, with its stretch
+  and its record of any opening events. It logs no event, and only writes a slot to finish an
+  interrupted write.
+- No other pin is dropped or changed, even by a repair, but for one whose name a rename takes over.
+  The only whole copy of the header is never overwritten first.
 - Every write stays inside the file, and only `create` can resize, replace or remove one. It only
   saves over a file that it has found to be empty.
 - An append, a pin, an incident, a rename or a release locks the file before reading it, and
   succeeds only after all that it wrote has been synced.
 
 ## Where the proofs stop
-Each proof is about one command's reads and writes. None says what a disk holds after a crash, so
-these are only tested:
+These are only tested:
 - Surviving kills, power cuts and failed syncs, and that an acknowledged number isn't used again.
-- That the ring which a feed remembers still matches the file's slots.
-- That the store accepts a valid file, event, pin, rename or release, and that `create` makes a
+- That what a running `feed` remembers still matches the file's slots. The rules for writing rely on
+  that.
+- That an incident gets the right stretch and opening events, that later commands find all of those
+  again, and that the loss of one is noticed. So it isn't proved that every opening event is kept,
+  or that `read --pin` shows the right ones.
+- That a valid file, event, pin, incident, rename or release is accepted, and that `create` makes a
   valid file.
 - That the log reads the same after a rename.
 - That an unusable file is salvaged at all, which pins it shows, which events are found when the
   disk fails a read, and that the commands which write leave it alone.
-- That no event is listed twice.
+- That no event is listed twice. The rules for states rely on that.
 - Which events the options match, which equipment an event is about, and that a state leaves out
   nothing that it should show, and is in order.
-- That a valid incident is accepted, with the right stretch and opening, that a pass over the file
-  gathers the events to find that opening in, and that the loss of one is noticed.
 - That commands which run at once take turns, in order, and that a killed one holds nobody up.
-- All that the command reads and prints, and its exit codes.
+- How the command line and `feed`'s input are read, all that's printed, and the exit codes.
 
 The tests put faults at each file operation of a simulated disk, compare the store with a plain
 list, mix damage with those faults, start commands in any mix, and kill the built program at random.
