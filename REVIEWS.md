@@ -57,3 +57,63 @@ lost without being named.
   140 MB is for short events.
 
 I didn't try real power cuts, 4,096-byte sectors, or decay on the disk under a running `feed`.
+
+## 2027-01-06, again, at c896786
+One more bug, of speed, which can all but stop the logging. The one above is still open.
+
+### Bug: a long line of `append`s hardly moves
+On 4 cores and an ext4 disk, with the ring in the system's cache:
+
+    ringlog create r --events 100000
+    time (for i in $(seq 800); do ringlog append r signal S$i red >/dev/null & done; wait)
+
+- **The right answer:** about 15 s, which is what those 800 take one after another. README.md says
+  that a command that writes "waits only for those that were already under way", and sets no limit
+  on how many may wait.
+- **What it did:** it took 465 s, with every core busy. Each event got a number of its own. 200 at
+  once were no slower than in a row, and 400 took 22 s against 8.
+
+One pause is enough to make such a line. I started an `append` for each event, 20 a second, on a
+ring of that size, and none took over 0.04 s. Then I did it again, with one `status` suspended for
+the first 30 s, as by Ctrl-Z.
+
+- **The right answer:** the 600 that were held up are logged once `status` resumes, and the line is
+  gone in about 20 s, since this ring takes over 50 a second.
+- **What it did:** in the next 47 s only 35 finished, and the line grew to 1,500, where I stopped
+  it. The waiting events weren't on the disk, so a power cut would have lost them all.
+
+### For the owner to decide
+These follow the tickets, and need no damage. I saw each one.
+
+1. **An event that's logged late misleads `state --until`.** In a ring of 8, log `signal S1 red` at
+   09:00, `points P1 normal` at 09:10 and `signal S1 green` at 10:00, and pin them. Then log
+   `points P1 reverse` with `--at` 09:20. The state until 09:30 now has S1 green, from 10:00. Five
+   events later, event 4 is overwritten, and the same command has S1 red and P1 normal. Both exit
+   with 0. So "never shows a state that a missing event may have changed" holds by number, and not
+   by time. Should README.md say so?
+2. **`incident` says nothing when the end of its stretch is overwritten or still to come.** With 1
+   to 4 pinned and 5 to 8 overwritten, `--from 3 --to 8` pins 3-4 and exits with 0, where `pin` is
+   refused. With 20 the newest, `--from 20 --to 30` pins only 20. Should it warn, as it does when
+   earlier events are gone?
+3. **One `incident` can end a running `feed`.** On a ring that has wrapped, give `--until` a time
+   after the newest event, and forget `--since`. That pins everything, and exits with 0 without
+   saying that the ring is now full. The feed exits at its next event, and has to be started again
+   after the release.
+4. **A repeated option drops the earlier one.** `read r --name S1 --name S2` prints only S2's
+   events, and exits with 0, as if S1 had never changed.
+
+### What I tried
+- A ring of 9 million events (4.6 GB, on a disk in memory), with an incident of 5,000 opening events
+  beyond the first 4 GiB. It read the same after 9.5 million more events and a rename, and `read`
+  gave all 9 million in order, each with its own text.
+- Six `create`s of one name racing with six `append`s, 100 times. `create` through a dangling link,
+  over an empty file or a pipe, past a limit on file size, and with two names of 255 bytes at once.
+- Commands that were waiting for their turns, given SIGTERM, SIGINT, SIGHUP or SIGSTOP, or kept
+  waiting for over 10 s with standard error closed or full.
+- 800 `status`es in line behind an `append`. They slowed it from 0.03 s to 1.7 s.
+- Non-blocking input and output, a `read` and a `state` whose output nobody took, and a feed whose
+  input was closed, a folder or the ring itself.
+- 500 copies by `cp` of a small ring under a busy feed, which all read whole, and a ring with 50,000
+  spoiled slots.
+
+I didn't try real power cuts, 4,096-byte sectors, or decay under a running `feed` either.
