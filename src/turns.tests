@@ -1,6 +1,7 @@
 // How long commands wait for one another, with the real main on a simulated machine.
 import io
 import random
+import sim
 import system { FakeDisk }
 import tasks
 import server/scenarios { HostProcess, run_command, start_command }
@@ -158,4 +159,67 @@ test "a command that's kept waiting says so once" with scenarios {
       == "still waiting for an earlier command to finish with ring\n"
     expect appends.all(append => append.exit_code() == 0)
   })
+}
+
+// Joins the line after the commands with a lower index, and returns when its turn began.
+fn take_turn(index: Int, role: Role, length: Duration) -> MonotonicTime {
+  _ = tasks.sleep(10us * index)
+  file = io.open_to_write("ring")
+  wait_for_turn(file, role)
+  start = Clock.monotonic()
+  _ = tasks.sleep(length)
+  start
+}
+
+// Each look at the line takes processor time from the command that has the turn. Looks are free on
+// the simulated machine, so this counts them.
+test "however long the line, it keeps moving in order, and is seldom looked at"
+    with Fs, Disk, FileInfo, FileControl = FakeDisk.new() {
+  sim.set_max_delay(0ms)  // Opening the file would take 2 ms, and the times here are exact.
+  size = each(10, 100, 400)
+  writer_percent = each(0, 10, 50, 100)
+  var rng = random.new(size)
+  roles = List.filled_by(size, i => {
+    if i == 0 or rng.below(100) < writer_percent { Role.writer } else { Role.reader }
+  })
+
+  lengths = List.filled_by(size, i => if i == 0 { pass } else { 1ms * rng.below(10) })
+  began = Clock.monotonic()
+  starts = tasks.map_index(size, i => take_turn(i, roles[i], lengths[i]))
+
+  // A command starts after those that it can't share with, and at most 1 ms late for each place.
+  var ideal_starts = List.filled(size, began)
+  for i in 0..size {
+    for earlier in 0..i {
+      if roles[earlier] == :reader and roles[i] == :reader { continue }
+      expect starts[i] >= starts[earlier] + lengths[earlier]
+      ideal_starts[i] = max(ideal_starts[i], ideal_starts[earlier] + lengths[earlier])
+    }
+
+    expect starts[i] <= ideal_starts[i] + 1ms * i
+  }
+
+  (looks_to_join, looks_per_ms) = (60, 20)
+  expect Disk.is_locked.calls.size
+    <= size * looks_to_join + (Clock.monotonic() - began).ms() * looks_per_ms
+}
+
+test "the last of a long line goes within a second if all the others are gone at once"
+    with Fs, Disk, FileInfo, FileControl = FakeDisk.new() {
+  role = each(Role.all)
+  (size, gone_after) = (each(1, 1000, 1_000_000), each(1ms, 3s))
+  began = Clock.monotonic()
+  (_, start) = tasks.all(
+    () => {
+      others = io.open_to_write("ring")
+      for lane in Lane.all {
+        expect Disk.lock(others.handle, lane.offset, size, :shared) is :done
+      }
+
+      _ = tasks.sleep(gone_after)
+    },
+    () => take_turn(1, role, 0s),
+  )
+
+  expect gone_after <= start - began <= gone_after + 1s
 }
