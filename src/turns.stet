@@ -24,7 +24,11 @@ table Lane | offset: Int {
   writers  | 2 * places
 }
 
-const between_looks = 1ms
+// Looking at the line takes processor time from the command that has the turn. So a command rests
+// between looks by how far it is from the front, and a crowd costs little more than a few do.
+const rest_per_place = 1ms
+const furthest = 750  // Those ahead may all be killed at once, so no rest is very long.
+
 const patience = 10s
 
 // The turn lasts until the file is closed. If there's no place to be had, it goes without one.
@@ -42,7 +46,12 @@ pub fn wait_for_turn(file: io.File, role: Role) {
 // Takes the place after the last one that's taken. Returns none if there's no such place, as when
 // another program has locked all of the file's bytes.
 fn join_line(file: io.File, role: Role) -> Int? {
-  var low = 0, high = if is_taken(file, :everyone, 0, places) { places } else { 0 }
+  // It searches from the front, since a look that finds nobody goes through the whole line.
+  var low = 0, high = 0
+  while is_taken(file, :everyone, high, places) {
+    (low, high) = (high + 1, min(2 * high + 1, places))
+  }
+
   while low < high {
     middle = (low + high) / 2
     if is_taken(file, :everyone, middle, places) { low = middle + 1 } else { high = middle }
@@ -57,13 +66,18 @@ fn join_line(file: io.File, role: Role) -> Int? {
 fn wait_in_line(file: io.File, role: Role, place: Int) {
   ahead: Lane = if role == :reader { :writers } else { :everyone }
   var remark_at: MonotonicTime? = Clock.monotonic() + patience
-  while is_taken(file, ahead, 0, place) {
+  var distance = furthest
+  loop {
+    // The front only ever comes nearer, and it's enough to know within half how far it is.
+    while distance > 0 and not is_taken(file, ahead, 0, place - distance + 1) { distance /= 2 }
+    if distance == 0 { return }
+
     if remark_at is some(time) and Clock.monotonic() >= time {
       Log.line("still waiting for an earlier command to finish with {file.name}")
       remark_at = none
     }
 
-    if tasks.sleep(between_looks) != :woke { fail file.error(:canceled) }
+    if tasks.sleep(rest_per_place * distance) != :woke { fail file.error(:canceled) }
   }
 }
 
