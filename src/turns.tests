@@ -12,14 +12,15 @@ import ./main
 const pass = 200ms
 const sync = 1ms
 
-fn with_ring(scene: fn()) {
+fn with_ring(events: Int = 8, scene: fn()) {
+  reads_per_pass = (events + 1).ceil_div(512)
   scenarios.run(
     () => {
-      with Disk = SlowDisk { read: pass, sync } { main.main() }
+      with Disk = SlowDisk { read: pass / reads_per_pass, sync } { main.main() }
     },
     autostart: false,
     () => {
-      expect run_command("create ring --events 8").exit_code == 0
+      expect run_command("create ring --events {events}").exit_code == 0
       expect run_command("append ring signal S1 red").exit_code == 0
       scene()
     },
@@ -222,4 +223,19 @@ test "the last of a long line goes within a second if all the others are gone at
   )
 
   expect gone_after <= start - began <= gone_after + 1s
+}
+
+const backlog = 2000
+const large_ring = 5000  // A backlog doesn't lap it.
+
+fn start_backlog() -> HostProcess {
+  start_command("feed ring", piped_input: "signal S2 red\n".repeat(backlog).bytes)
+}
+
+test "two backlogs at once take at most three times as long as one feed would" with scenarios {
+  with_ring(large_ring, () => {
+    feeds = [start_backlog(), start_backlog()]
+    _ = tasks.sleep((pass + sync * backlog * 2) * 3)
+    expect feeds.all(feed => feed.exit_code() == 0)
+  })
 }
