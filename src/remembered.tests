@@ -74,16 +74,19 @@ fn turn(edit appender: Appender, path: Path, payloads: [Payload]) -> (List<Numbe
   (numbers, io.read(path))
 }
 
-test "whatever happens to the file between its turns, a feed acts as a fresh command would" (
-  seed: u16,
-) {
-  var rng = random.new(seed), feed = Appender()
-  store.create("ring", 1 + rng.below(6))
+// The feeds take turns at random, and the file is changed before about one turn in `feed_count`.
+fn check_feeds(seed: u16, feed_count: Size, changes_at_once: Int) {
+  var rng = random.new(seed), feeds = List.filled_by(feed_count, _ => Appender())
+  store.create("ring", 1 + rng.below(6 * feed_count))
   var earlier: List<List<u8>> = [io.read("ring")]
   for step in 0..40 {
     _ = tasks.sleep(1s)
-    change_the_file(edit rng, earlier) catch e {
-      expect e is ring.Refusal(_) | pins.PinRefusal(_) | inquiry.Refusal(_)
+    if rng.below(feed_count) == 0 {
+      for _ in 0..changes_at_once {
+        change_the_file(edit rng, earlier) catch e {
+          expect e is ring.Refusal(_) | pins.PinRefusal(_) | inquiry.Refusal(_)
+        }
+      }
     }
 
     payloads = List.filled_by(
@@ -92,9 +95,22 @@ test "whatever happens to the file between its turns, a feed acts as a fresh com
     )
     io.copy_file("ring", "twin")
     var fresh = Appender()
+    edit feed = feeds[rng.below(feed_count)]
     expect turn(edit feed, "ring", payloads) == turn(edit fresh, "twin", payloads)
     earlier.push(io.read("ring"))
   }
+}
+
+test "whatever happens to the file between its turns, a feed acts as a fresh command would" (
+  seed: u16,
+) {
+  check_feeds(seed, feed_count: 1, changes_at_once: 1)
+}
+
+test "a feed acts as a fresh command would, even if other feeds log before and after a change" (
+  seed: u16,
+) {
+  check_feeds(seed, feed_count: 3, changes_at_once: 2)
 }
 
 test "a feed notices another command that's too quick to change the file's time" {

@@ -228,6 +228,9 @@ test "the last of a long line goes within a second if all the others are gone at
 const backlog = 2000
 const large_ring = 5000  // A backlog doesn't lap it.
 
+// Three times what one feed takes for this many backlogs.
+fn time_allowed(backlogs: Int) -> Duration { (pass + sync * backlog * backlogs) * 3 }
+
 fn start_backlog() -> HostProcess {
   start_command("feed ring", piped_input: "signal S2 red\n".repeat(backlog).bytes)
 }
@@ -235,7 +238,50 @@ fn start_backlog() -> HostProcess {
 test "two backlogs at once take at most three times as long as one feed would" with scenarios {
   with_ring(large_ring, () => {
     feeds = [start_backlog(), start_backlog()]
-    _ = tasks.sleep((pass + sync * backlog * 2) * 3)
+    _ = tasks.sleep(time_allowed(2))
     expect feeds.all(feed => feed.exit_code() == 0)
+  })
+}
+
+test "a backlog is logged in good time, whichever command keeps coming" with scenarios {
+  command = each(Command.all)
+  with_ring(large_ring, () => {
+    due = Clock.monotonic() + time_allowed(1)
+    feed = start_backlog()
+    while feed.exit_code() is none {
+      expect Clock.monotonic() < due
+      expect run_command(command.arguments).exit_code == command.exit_code
+    }
+
+    expect feed.stdout().lines().size == backlog
+  })
+}
+
+test "among any number of feeds, no backlog crawls and no slow feed waits for long" with scenarios {
+  (backlogs, slow_feeds) = each((1, 1), (1, 6), (3, 2))
+  with_ring(large_ring, () => {
+    expect run_command("pin ring a 1 1").exit_code == 0
+    slow = List.filled_by(slow_feeds, _ => start_command("feed ring"))
+    _ = tasks.sleep(2s)
+
+    due = Clock.monotonic() + time_allowed(backlogs)
+    busy = List.filled_by(backlogs, _ => start_backlog())
+    var sent = 0
+    while busy.any(feed => feed.exit_code() is none) {
+      expect Clock.monotonic() < due
+      for feed in slow { feed.type_text("points P1 normal\n") }
+      sent += 1
+      _ = tasks.sleep(200ms)
+      expect slow.all(feed => 200ms * (sent - feed.stdout().lines().size) < 2s)
+    }
+
+    _ = tasks.sleep(2s)
+    var numbers = List<Int>()
+    for feed in slow + busy {
+      numbers += feed.stdout().lines().filter_map(line => line.to_int())
+    }
+
+    expect numbers.sorted() == List.filled_by(backlogs * backlog + slow_feeds * sent, i => i + 2)
+    expect run_command("read ring --pin a").stdout.starts_with("1 ")
   })
 }
