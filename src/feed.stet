@@ -14,8 +14,8 @@ const max_line_bytes = 4096
 // Events that are already waiting share a turn, but not so many that their numbers come late.
 const events_per_turn = 64
 
-// After a wait for other commands, a turn is longer, so that they can't slow a backlog to a crawl.
-// It's meant to take as long as that wait did, up to this.
+// Other commands delay a feed, by their turns and by making it read the file again. Its next turn is
+// then longer, so that they can't slow a backlog to a crawl. It makes up for the delay, up to this.
 const longest_turn = 1s
 
 pub table LineProblem | message: Str {
@@ -85,15 +85,15 @@ fn Feed.flush(edit self, path: Path) {
 fn Feed.take_turn(edit self, path: Path) {
   began = Clock.monotonic()
   numbers = @appender.append(path, @waiting)
-  worked = Clock.monotonic() - began - @appender.waited
-  @turn_size = next_turn_size(numbers.size, worked, @appender.waited)
+  worked = Clock.monotonic() - began - @appender.delay
+  @turn_size = next_turn_size(numbers.size, worked, @appender.delay)
   @waiting.clear()
   io.write_stdout(numbers.map(number => "{number}\n").join(""))
 }
 
-// Goes by the last turn: how many events it logged, how long that took and how long it had waited.
-fn next_turn_size(logged: Size, worked: Duration, waited: Duration) -> Int {
-  max(events_per_turn, min(waited, longest_turn) * logged / max(worked, 1us))
+// Goes by the last turn: how many events it logged, how long that took and how long it was delayed.
+fn next_turn_size(logged: Size, worked: Duration, delay: Duration) -> Int {
+  max(events_per_turn, min(delay, longest_turn) * logged / max(worked, 1us))
 }
 
 test next_turn_size {

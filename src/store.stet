@@ -209,7 +209,8 @@ spec fn has_synced_every_write() -> Bool {
 // next, and reads the whole file again only if someone else has changed it.
 pub type Appender {
   known: Remembered? = none,
-  pub readonly waited: Duration = 0s,  // how long its last call waited for other commands
+  // How long its last call took before it could write, in waiting and in reading the file.
+  pub readonly delay: Duration = 0s,
 }
 
 // The ring as a turn left it, and the identity and time that its file had then.
@@ -248,7 +249,9 @@ pub fn Appender.append(edit self, path: Path, payloads: [Payload]) -> List<Numbe
     last read_header returned found and saved == found.header.pins
   }
 
+  began = Clock.monotonic()
   var writer = Writer.open(path, _ => false, @known.take()), numbers = List<Number>()
+  @delay = Clock.monotonic() - began
   for payload in payloads {
     invariant if numbers.last() is some(newest) { newest == writer.state.position.newest }
 
@@ -256,7 +259,6 @@ pub fn Appender.append(edit self, path: Path, payloads: [Payload]) -> List<Numbe
   }
 
   writer.write_end()
-  @waited = writer.waited
   stat = writer.file.stat()
   @known = Remembered { state: take writer.state, stat }
   numbers
@@ -394,7 +396,6 @@ type Writer {
   current: Current,
   state: Ring,
   entries: List<Entry> = [],
-  waited: Duration,
 }
   claim @state.slots.size == @current.header.capacity + 1
 
@@ -435,17 +436,15 @@ fn Writer.open(path: Path, is_wanted: fn(Entry) -> Bool, take known: Remembered?
   }
 
   file = io.open_to_write(path, create: false)
-  asked = Clock.monotonic()
   turns.wait_for_turn(file, :writer)
-  waited = Clock.monotonic() - asked
   current = read_header(file)
   if take known is some(remembered) and is_unchanged(file, current, remembered) {
-    return Writer { file, current, state: take remembered.state, waited }
+    return Writer { file, current, state: take remembered.state }
   }
 
   (state, ending, wanted) = scan(file, current.header, is_wanted)
   entries = held_in_order(wanted, state.slots)
-  var writer = Writer { file, current, state, entries, waited }
+  var writer = Writer { file, current, state, entries }
 
   io.sync_parent(path)  // Whoever created the file may have been killed before its name was safe.
   if not current.is_mirrored { writer.write_header(current.header.pins) }
