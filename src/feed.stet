@@ -14,8 +14,9 @@ const max_line_bytes = 4096
 // Events that are already waiting share a turn, but not so many that their numbers come late.
 const events_per_turn = 64
 
-// Other commands delay a feed, by their turns and by making it read the file again. Its next turn is
-// then longer, so that they can't slow a backlog to a crawl. It makes up for the delay, up to this.
+// Other commands delay a feed, by their turns and by making it read the file again. Its next turn
+// is then longer, so that they can't slow a backlog to a crawl. It makes up for the delay, up to
+// this.
 const longest_turn = 1s
 
 pub table LineProblem | message: Str {

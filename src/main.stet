@@ -23,6 +23,7 @@ claim never uses files except [
   store.Writer.write,
   io.open_to_write,
   turns.wait_for_turn,
+  turns.vouch,
   io.sync_parent,
 ]
 

@@ -4,6 +4,7 @@
 // A ring has one more slot than it holds events. The extra one is the spare, and the next event is
 // written there, so a write that's cut short never takes an event with it. Each event names the
 // slot that becomes the spare after it.
+import splitmix
 import ./history { History }
 import ./openings { Openings }
 import ./pins { Pins, Stretch }
@@ -89,12 +90,14 @@ pub fn Survey.add(edit self, record: Record?) {
   }
 }
 
-// `queue` has the slots that may be reused, in the order that they will be.
+// `queue` has the slots that may be reused, in the order that they will be. `fingerprint` is a hash
+// of the slots and the opening events, by which two feeds can tell that they see the same ring.
 pub type Ring {
   pub readonly pins: Pins,
   pub readonly openings: Openings,
   pub readonly position: Position,
   pub readonly slots: List<Slot>,
+  pub readonly fingerprint: u64,
   queue: Deque<SlotIndex>,
 }
   // The slot that's written next holds no event.
@@ -259,7 +262,21 @@ pub fn recover(take survey: Survey, pins: Pins, take history: History) -> (Ring,
   if found is :event(given_up) { history.remove(given_up) }
   openings = Openings(history, pins)
   queue = reuse_order(slots, pins, openings)
-  (Ring { pins, openings, position, slots, queue: Deque.of(queue) }, ending)
+  fingerprint = fingerprint_of(slots, openings)
+  (Ring { pins, openings, position, slots, fingerprint, queue: Deque.of(queue) }, ending)
+}
+
+// It's a sum, so that `advance` can change one slot's part of it.
+fn fingerprint_of(slots: [Slot], openings: Openings) -> u64 {
+  var sum: u64 = 0
+  for index, slot in slots { sum +%= slot_hash(index, slot) }
+  for number in openings.all { sum +%= splitmix.mix(u64(number)) }
+  sum
+}
+
+fn slot_hash(index: Size, slot: Slot) -> u64 {
+  if slot is :spare | :blank { return 0 }
+  splitmix.mix(splitmix.mix(u64(index + 1)) ^ u64(turn(slot)))
 }
 
 fn reuse_order(slots: [Slot], pins: Pins, openings: Openings) -> List<SlotIndex> {
@@ -387,6 +404,7 @@ pub fn Ring.advance(edit self) -> Slot fails Refusal {
   @slots[@position.spare] = :event(newest)
   @queue.push_back(@position.spare)
   @slots[spare] = :spare
+  @fingerprint +%= slot_hash(@position.spare, :event(newest)) -% slot_hash(spare, given_up)
   overwritten = max(@position.overwritten, if given_up is :event(number) { number } else { 0 })
   @position = Position { newest, overwritten, spare }
   given_up

@@ -1,6 +1,7 @@
 // The ring file: two copies of the header, and then the slots. This is the only module that
 // reads or writes it, and it waits for its turn first.
 import io
+import xxh
 import ./events { Entry }
 import ./filters { Filter }
 import ./headers { Capacity, Current, Header, Side, header_size }
@@ -206,15 +207,21 @@ spec fn has_synced_every_write() -> Bool {
 }
 
 // Appends events, and holds the lock only while it does. It remembers the ring from one call to the
-// next, and reads the whole file again only if someone else has changed it.
+// next, and reads the whole file again only if it has been changed, other than by a running feed.
 pub type Appender {
   known: Remembered? = none,
+  voucher: io.File? = none,
   // How long its last call took before it could write, in waiting and in reading the file.
   pub readonly delay: Duration = 0s,
 }
 
 // The ring as a turn left it, and the identity and time that its file had then.
 data Remembered { state: Ring, stat: io.Stat }
+
+// What a feed vouches for: that the file with this identity and time holds this ring.
+fn hash_of(stat: io.Stat, state: Ring) -> u64 {
+  xxh.xxh64("{stat.device} {stat.inode} {stat.modified}", seed: state.fingerprint)
+}
 
 pub fn Appender.new() -> Appender { Appender {} }
 
@@ -260,6 +267,7 @@ pub fn Appender.append(edit self, path: Path, payloads: [Payload]) -> List<Numbe
 
   writer.write_end()
   stat = writer.file.stat()
+  @voucher = turns.vouch(path, hash_of(stat, writer.state))
   @known = Remembered { state: take writer.state, stat }
   numbers
 }
@@ -391,12 +399,7 @@ pub fn release(path: Path, name: PinName) {
 
 // One turn at changing the file. It holds the lock until it's dropped. `entries` has the events
 // that were wanted from its pass over the file, if it made one.
-type Writer {
-  file: io.File,
-  current: Current,
-  state: Ring,
-  entries: List<Entry> = [],
-}
+type Writer { file: io.File, current: Current, state: Ring, entries: List<Entry> = [] }
   claim @state.slots.size == @current.header.capacity + 1
 
 // Whether the ring goes by the header's pins, and those are on the disk in both copies.
@@ -438,6 +441,7 @@ fn Writer.open(path: Path, is_wanted: fn(Entry) -> Bool, take known: Remembered?
   file = io.open_to_write(path, create: false)
   turns.wait_for_turn(file, :writer)
   current = read_header(file)
+  if edit known is some(behind) and not behind.catch_up(file) { known = none }
   if take known is some(remembered) and is_unchanged(file, current, remembered) {
     return Writer { file, current, state: take remembered.state }
   }
@@ -451,6 +455,32 @@ fn Writer.open(path: Path, is_wanted: fn(Entry) -> Bool, take known: Remembered?
   if ending == :unconfirmed { writer.rewrite_newest() }
   if ending != :marked { writer.write_end() }
   writer
+}
+
+// Takes in the events that other feeds have logged since, each of which names the next one's slot.
+// They can't show that nothing else has changed, so they only count if a feed vouches that it left
+// just this ring in the file. Returns false if they don't, and the ring is then of no use.
+fn Remembered.catch_up(edit self, file: io.File) -> Bool {
+  claim never uses files except [files.read]
+  claim if succeeds and result {
+    identical(self, old self) or turns.is_vouched_for returned true
+  }
+
+  // It's about ten times slower to read slots one at a time, so after this many, a pass is better.
+  most = slots_per_read + @state.slots.size / 10
+  var followed = 0
+  while read_slot(file, @state.position.spare) is some(:event(position, _)) {
+    invariant followed > 0 or (followed == 0 and identical(self, old self))
+
+    _ = @state.advance() catch _ { return false }
+    followed += 1
+    if @state.position != position or followed > most { return false }
+  }
+
+  stat = file.stat()
+  if not turns.is_vouched_for(file, hash_of(stat, @state)) { return followed == 0 }
+  @stat = stat
+  true
 }
 
 // The stat shows that the file has been replaced or edited, unless an edit came within a tick of

@@ -296,3 +296,14 @@ test "a file whose newest event gives up a pinned one is refused, and left as it
   expect append("ring", payload_for(4)) fails Unusable.inconsistent
   expect io.read("ring") == before
 }
+
+test "appenders that take turns don't read the slots again" {
+  create_with(capacity: 5, events: 2)
+  _ = incident("ring", "a", Filter { from: 2 })
+  var appenders = [Appender(), Appender()]
+  for edit appender in appenders { append_with(edit appender, []) }
+  scans = Disk.read_at_yielding.calls.size
+  for number in 3..20 { append_with(edit appenders[number % 2], [Number(number)]) }
+  expect Disk.read_at_yielding.calls.size == scans
+  expect held() == [1, 2, 17, 18, 19]
+}

@@ -9,6 +9,9 @@
 //
 // The line only decides the order. Two commands that come at once may take the same place, and the
 // file's lock still keeps them apart.
+//
+// Between its turns, a feed vouches for how it left the file. It locks one more byte, which stands
+// for a hash of that, and which keeps no command waiting.
 import io
 import tasks
 
@@ -80,6 +83,24 @@ fn wait_in_line(file: io.File, role: Role, place: Int) {
     if tasks.sleep(rest_per_place * distance) != :woke { fail file.error(:canceled) }
   }
 }
+
+// The voucher lasts until the result is dropped. Returns none if it can't be had, which only costs
+// other feeds a pass over the file.
+pub fn vouch(path: Path, hash: u64) -> io.File? {
+  claim never uses files except [files.read, Disk.lock]
+
+  file = io.open(path) catch _ { return none }
+  if Disk.lock(file.handle, voucher_offset(hash), 1, :shared) is :done { file } else { none }
+}
+
+pub fn is_vouched_for(file: io.File, hash: u64) -> Bool {
+  // No voucher has the next byte, so a lock on both is another program's.
+  Disk.is_locked(file.handle, voucher_offset(hash), 1) is :locked
+    and Disk.is_locked(file.handle, voucher_offset(hash) + 1, 1) is :unlocked
+}
+
+// An even offset beyond the lanes.
+fn voucher_offset(hash: u64) -> Int { 3 * places + 2 * Int(hash >> 4) }
 
 fn hold(file: io.File, lane: Lane, place: Int) {
   if Disk.lock(file.handle, lane.offset + place, 1, :shared) is :failed(reason) {

@@ -285,3 +285,20 @@ test "among any number of feeds, no backlog crawls and no slow feed waits for lo
     expect run_command("read ring --pin a").stdout.starts_with("1 ")
   })
 }
+
+test "only a voucher that's still held counts, and not another program's lock"
+    with Fs, Disk, FileInfo, FileControl = FakeDisk.new() {
+  file = io.open_to_write("ring")
+  hash = each<u64>(0, u64.max_value())
+  voucher = vouch("ring", hash)
+  expect is_vouched_for(file, hash) and not is_vouched_for(file, ~hash)
+  _ = take voucher
+  expect not is_vouched_for(file, hash)
+
+  other_program = io.open("ring")
+  for at in [0, 1 << 61] {
+    expect Disk.lock(other_program.handle, at, 1 << 61, :shared) is :done
+  }
+
+  expect not is_vouched_for(file, hash)
+}
