@@ -4,7 +4,7 @@
 import io
 import streams
 import ./events
-import ./slots { Payload }
+import ./slots { Number, Payload }
 import ./store
 
 // This is far more than the longest event needs. It stops a stream with no line breaks in it from
@@ -31,6 +31,7 @@ type Feed {
   appender: store.Appender,
   waiting: List<Payload> = [],
   turn_size: Int = events_per_turn,
+  last_logged: Number? = none,
 }
 
 // Stops at a bad line, once the events before it are logged.
@@ -87,20 +88,32 @@ fn Feed.take_turn(edit self, path: Path) {
   began = Clock.monotonic()
   numbers = @appender.append(path, @waiting)
   worked = Clock.monotonic() - began - @appender.delay
-  @turn_size = next_turn_size(numbers.size, worked, @appender.delay)
+  by_others = if @last_logged is some(last) and numbers.first() is some(first) {
+    first - last - 1
+  } else {
+    0
+  }
+
+  @turn_size = next_turn_size(numbers.size, worked, @appender.delay, by_others)
+  @last_logged = numbers.last()
   @waiting.clear()
   io.write_stdout(numbers.map(number => "{number}\n").join(""))
 }
 
 // Goes by the last turn: how many events it logged, how long that took and how long it was delayed.
-fn next_turn_size(logged: Size, worked: Duration, delay: Duration) -> Int {
-  max(events_per_turn, min(delay, longest_turn) * logged / max(worked, 1us))
+// What others logged meanwhile isn't made up for, or busy feeds would lengthen one another's turns.
+fn next_turn_size(logged: Size, worked: Duration, delay: Duration, by_others: Int) -> Int {
+  missed = delay * logged / max(worked, 1us) - by_others
+  most = longest_turn * logged / max(worked, 1us)
+  max(events_per_turn, min(missed, most))
 }
 
 test next_turn_size {
-  64, 64ms, 0s    => 64
-  64, 64ms, 200ms => 200
-  64, 64ms, 1h    => 1000
-  64, 2s, 1h      => 64
-  0, 0s, 1h       => 64
+  64, 64ms, 0s, 0      => 64
+  64, 64ms, 200ms, 0   => 200
+  64, 64ms, 500ms, 300 => 200
+  64, 64ms, 500ms, 500 => 64
+  64, 64ms, 1h, 0      => 1000
+  64, 2s, 1h, 0        => 64
+  0, 0s, 1h, 0         => 64
 }
