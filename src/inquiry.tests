@@ -403,3 +403,45 @@ test "an unusable file still shows an incident and its stretch" with scenarios {
     }
   })
 }
+
+// A ring of 6, whose fourth event was logged late.
+fn with_late_entry(scene: fn()) {
+  scenarios.run(main.main, autostart: false, () => {
+    succeed("create ring --events 6")
+    feed([
+      "2027-01-06T09:00:00.000Z signal S1 red",
+      "2027-01-06T09:10:00.000Z points P1 normal",
+      "2027-01-06T10:00:00.000Z signal S1 green",
+      "2027-01-06T09:20:00.000Z points P1 reverse",
+    ])
+    scene()
+  })
+}
+
+fn too_late(number: Int) -> CommandResult {
+  refusal(
+    "the state would show event {number}, whose time is after --until, since the log's times "
+      + "are out of order. Use --to to stop at an event's number"
+  )
+}
+
+test "state is refused if it would show an event from after --until" with scenarios {
+  with_late_entry(() => {
+    expect run_command("state ring --until 2027-01-06T09:30:00Z") == too_late(3)
+    expect run_command("state ring --until 2027-01-06T09:59:59.999999Z --to 4") == too_late(3)
+    expect numbers_shown("state ring --until 2027-01-06T10:00:00Z") == [3, 4]
+    expect numbers_shown("state ring --until 2027-01-06T09:30:00Z --to 3") == [1, 2]
+    expect numbers_shown("state ring --to 4") == [3, 4]
+
+    // A later time doesn't matter once its event has been replaced.
+    feed(["2027-01-06T09:25:00.000Z signal S1 yellow"])
+    expect numbers_shown("state ring --until 2027-01-06T09:30:00Z") == [5, 4]
+  })
+}
+
+test "damage outranks the refusal of a state from after --until" with scenarios {
+  with_junction(() => {
+    spoil(2)
+    expect run_command("state ring --until 2027-01-06T09:29:50Z") == damaged(too_late(5), lost: "2")
+  })
+}
