@@ -72,6 +72,13 @@ pub fn state_of(state: Ring, entries: [Entry], filter: Filter) -> List<Entry> fa
     }
   }
 
+  // Nothing that's shown is from after the time that was asked for.
+  claim if succeeds and filter.until is some(until) {
+    every entry in result {
+      if entry.time() is some(at) { at <= until }
+    }
+  }
+
   last = entries.last_where(entry => filter.matches(entry))?.number else fail :no_match
 
   // The next event might have matched too, had it been here.
