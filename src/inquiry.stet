@@ -8,7 +8,7 @@ import ./pins { Pin, PinName, Stretch }
 import ./ring { Ring }
 import ./slots { Number }
 
-pub type Refusal = no_match | next_is_missing(Number)
+pub type Refusal = no_match | next_is_missing(Number) | after_until(Number)
 
 pub Refusal is Shown {
   fn text(self) -> Text {
@@ -16,6 +16,9 @@ pub Refusal is Shown {
       :no_match => "no event in the ring matches"
       :next_is_missing(number) =>
         "the state isn't known, since the event after {number} is overwritten or lost"
+      :after_until(number) =>
+        "the state would show event {number}, whose time is after --until, since the log's times "
+          + "are out of order. Use --to to stop at an event's number"
     }
   }
 }
@@ -46,7 +49,7 @@ spec fn has_no_repeats(entries: [Entry]) -> Bool {
 // Returns each piece of equipment's latest event, as of the last one that the filter matches.
 // `entries` has the ring's events in order, at least as far as the filter's `to`.
 pub fn state_of(state: Ring, entries: [Entry], filter: Filter) -> List<Entry> fails Refusal {
-  claim succeeds
+  claim (succeeds or fails Refusal.after_until(_))
     == (entries.last_where(entry => filter.matches(entry)) is some(stop)
       and (stop.number >= state.position.newest
         or filter.to == stop.number
@@ -79,6 +82,22 @@ pub fn state_of(state: Ring, entries: [Entry], filter: Filter) -> List<Entry> fa
     }
   }
 
+  // It's only refused for that over an event that it would have shown.
+  claim if fails Refusal.after_until(number)
+      and entries.last_where(entry => filter.matches(entry)) is some(stop) {
+    number <= stop.number and is_known(state, number, stop.number) and any entry in entries {
+      entry.number == number
+        and entry.time() is some(at)
+        and filter.until is some(until)
+        and at > until
+        and if has_no_repeats(entries) {
+          every other in entries {
+            if number < other.number <= stop.number { other.subject() != entry.subject() }
+          }
+        }
+    }
+  }
+
   last = entries.last_where(entry => filter.matches(entry))?.number else fail :no_match
 
   // The next event might have matched too, had it been here.
@@ -98,6 +117,14 @@ pub fn state_of(state: Ring, entries: [Entry], filter: Filter) -> List<Entry> fa
   }
 
   var shown = entries.filter(entry => latest.has(entry.number))
+
+  // A late entry can't be told from a clock that was set back, so there's no right state to show.
+  if filter.until is some(until) {
+    for entry in shown {
+      if entry.time() is some(at) and at > until { fail :after_until(entry.number) }
+    }
+  }
+
   shown.sort_by(entry => (entry.subject().starts_with("points "), entry.subject()))
   shown
 }

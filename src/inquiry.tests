@@ -114,7 +114,8 @@ test "state stops at the last event that matches, and counts all before it" with
   with_junction(() => {
     expect run_command("state ring") == shows([7, 5, 3, 8, 6])
     expect run_command("state ring --to 99") == shows([7, 5, 3, 8, 6])
-    expect run_command("state ring --until 2027-01-06T09:29:50Z") == shows([4, 5, 3, 1, 6])
+    expect run_command("state ring --until 2027-01-06T09:30:00Z") == shows([4, 5, 3, 1, 6])
+    expect run_command("state ring --until 2027-01-06T09:29:50Z") == too_late(5)
     expect run_command("state ring --until 2027-01-06T09:29:50Z --to 5") == shows([4, 3, 1])
     expect run_command("state ring --until 2027-01-06T08:00:00Z") == refusal(no_match)
 

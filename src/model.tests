@@ -72,7 +72,8 @@ fn latest_of(numbers: [Int]) -> List<Int> {
 fn Model.state(self, to: Int, until: Int) -> List<Int>? {
   last = try @events.filter(number => number <= to and second_of(number) <= until).max()
   if last + 1 <= min(to, @newest) and not @events.has(last + 1) { return none }
-  latest_of(@behind(last))
+  shown = latest_of(@behind(last))
+  if shown.any(number => second_of(number) > until) { none } else { shown }
 }
 
 fn Model.stretch(self, age: Int, more: Int) -> (Int, Int) {
