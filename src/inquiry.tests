@@ -446,3 +446,60 @@ test "damage outranks the refusal of a state from after --until" with scenarios 
     expect run_command("state ring --until 2027-01-06T09:29:50Z") == damaged(too_late(5), lost: "2")
   })
 }
+
+fn later_gone(last: Int) -> Text {
+  "ringlog: later events are gone, so the stretch ends at event {last}\n"
+}
+
+fn still_to_come(last: Int) -> Text {
+  "ringlog: events still to come aren't pinned, so the stretch ends at event {last}\n"
+}
+
+fn expect_twice(options: Str, line: Str, stderr: Str) {
+  for _ in 0..2 {
+    expect run_command("incident ring {options}") == CommandResult { ..says(line), stderr }
+  }
+}
+
+test "an incident warns if the end of what was asked for is still to come, or gone" with scenarios {
+  with_late_entry(() => {
+    expect_twice("first --from 3 --to 8", "pin first 3-4 opening 2", still_to_come(4))
+    feed([
+      "2027-01-06T10:01:00.000Z signal S2 red",
+      "2027-01-06T10:02:00.000Z signal S2 green",
+      "2027-01-06T10:03:00.000Z signal S2 yellow",
+      "2027-01-06T10:04:00.000Z signal S2 red",
+    ])
+    expect_twice("second --from 3 --to 6", "pin second 3-4 opening 2", later_gone(4))
+    expect_twice("third --from 3 --to 4", "pin third 3-4 opening 2", "")
+    expect numbers_shown("state ring --to 4") == [3, 4]
+  })
+}
+
+test "an incident only warns of events to come if each end that's given is beyond the newest"
+    with scenarios {
+  (options, warns) = each(
+    ("", false),
+    ("--to 8", false),
+    ("--to 9", true),
+    ("--until 2027-01-06T09:31:00.001Z", false),
+    ("--until 2027-01-06T09:31:00.002Z", true),
+    ("--until 2027-01-06T09:31:00.001Z --to 9", false),
+    ("--until 2027-01-06T09:31:00.002Z --to 8", false),
+    ("--until 2027-01-06T09:31:00.002Z --to 9", true),
+  )
+  with_junction(() => {
+    expect_twice(
+      "a --from 8 {options}",
+      "pin a 8 opening 5",
+      if warns { still_to_come(8) } else { "" },
+    )
+  })
+}
+
+test "an incident reports damage, which may have cut its opening short" with scenarios {
+  with_junction(() => {
+    spoil(5)
+    expect_twice("a --from 7 --to 8", "pin a 7-8 opening 1", damaged(shows([]), lost: "5").stderr)
+  })
+}
