@@ -1,4 +1,5 @@
 // Working an incident, with the real main on a simulated machine.
+import random
 import server/scenarios { CommandResult, read_file_bytes, run_command, write_file }
 import ./main
 
@@ -501,5 +502,62 @@ test "an incident reports damage, which may have cut its opening short" with sce
   with_junction(() => {
     spoil(5)
     expect_twice("a --from 7 --to 8", "pin a 7-8 opening 1", damaged(shows([]), lost: "5").stderr)
+  })
+}
+
+// Logs events in no order of time, with gaps where pins have outlasted their neighbors, and perhaps
+// spoils a slot. Returns each event's time.
+fn log_at_random(edit rng: random.Rng) -> List<Moment> {
+  succeed("create ring --events 6")
+  times = List.filled_by(4 + rng.below(9), i => Moment.from_seconds(i + rng.below(3)))
+  lines = times.map(at => "{at} signal S{at.seconds() % 3} red")
+  feed(lines[..3])
+  succeed("pin ring early {1 + rng.below(2)} {2 + rng.below(2)}")
+  feed(lines[3..])
+  if rng.below(2) == 0 {
+    var bytes = ring_bytes()
+    bytes[bytes.size - 1 - 512 * rng.below(7)] ^= 1
+    write_file("ring", bytes)
+  }
+
+  times
+}
+
+test "whatever the log and the options, an incident gives just the warnings that apply" (seed: u16)
+    with scenarios {
+  var rng = random.new(seed)
+  scenarios.run(main.main, autostart: false, () => {
+    times = log_at_random(edit rng)
+    everything = run_command("read ring")
+    held = everything.stdout.lines().filter_map(line => line.cut(' ').0.to_int())
+    for from in held + held {
+      to: Int? = if rng.below(3) > 0 { from + rng.below(4) } else { none }
+      until: Moment? = if rng.below(2) > 0 { times[from - 1] + 1s * rng.below(4) } else { none }
+      var command = "incident ring a --from {from}"
+      if to is some(number) { command += " --to {number}" }
+      if until is some(at) { command += " --until {at}" }
+      result = run_command(command)
+
+      last = held.last_where(
+        number => number <= (to else number) and times[number - 1] <= (until else times[number - 1])
+      ) else panic("the first event matches")
+      if held.count(number => from <= number <= last) <= last - from {
+        expect result.exit_code == 1
+        continue
+      }
+
+      wants_next = last + 1 <= (to else last + 1)
+      wants_future = if until is some(at) { at > times[last - 1] } else { to is not none }
+      var stderr = ""
+      if from > 1 and not held.has(from - 1) {
+        stderr += "ringlog: earlier events are gone, so the state before event {from} isn't known\n"
+      }
+
+      if wants_next and last < times.size and not held.has(last + 1) { stderr += later_gone(last) }
+      if wants_next and last == times.size and wants_future { stderr += still_to_come(last) }
+      expect (result.exit_code, result.stderr) == (0, stderr + everything.stderr)
+      expect run_command(command) == result
+      succeed("release ring a")
+    }
   })
 }
