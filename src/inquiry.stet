@@ -144,6 +144,29 @@ pub fn incident(state: Ring, entries: [Entry], name: PinName, filter: Filter) ->
   Pin { name, stretch, opening: openings.summary(from, History.of(entries).latest(from, first)) }
 }
 
+pub table Shortfall | message: Str {
+  gone              | "later events are gone"
+  to_come           | "events still to come aren't pinned"
+}
+
+// Why the stretch that the filter finds may end sooner than was asked. `entries` is as for
+// `state_of`.
+pub fn shortfall(state: Ring, entries: [Entry], filter: Filter) -> Shortfall? {
+  last = try entries.last_where(entry => filter.matches(entry))
+  if filter.to == last.number { return none }
+  if last.number < state.position.newest {
+    return if state.slots.has(:event(last.number + 1)) { none } else { :gone }
+  }
+
+  asks_for_more = if filter.until is none {
+    filter.to is not none
+  } else {
+    filter.until != last.time()
+  }
+
+  if asks_for_more { :to_come } else { none }
+}
+
 // Returns those of the entries that the pin keeps, but for opening events that can't be vouched
 // for.
 pub fn kept_by(state: Ring, pin: Pin, take entries: List<Entry>) -> List<Entry> {

@@ -220,7 +220,8 @@ test "an incident that's repeated or refused changes nothing" with scenarios {
     succeed("pin ring plain 5 7")
     feed(log[8..])
     before = ring_bytes()
-    expect run_command(inquiry_7) == says("pin inquiry-7 5-7 opening 3")
+    expect run_command(inquiry_7)
+      == CommandResult { ..says("pin inquiry-7 5-7 opening 3"), stderr: later_gone(7) }
 
     taken = refusal("there's already a pin named inquiry-7, on 5-7")
     expect run_command("incident ring inquiry-7 --from 5 --to 6") == taken
@@ -288,6 +289,7 @@ test "neither a repeat nor a new incident passes an older event off as the lost 
     succeed(inquiry_7)
     spoil(4)
     stderr = "ringlog: inquiry-7 has lost an opening event, so some equipment may be left out\n"
+      + damaged(shows([]), "4, {lost_opening}").stderr
     gone = "ringlog: earlier events are gone, so the state before event 5 isn't known\n"
     expect run_command(inquiry_7)
       == CommandResult { ..says("pin inquiry-7 5-7 opening 3"), stderr: gone + stderr }

@@ -190,7 +190,7 @@ fn print_state(path: Path, options: StateOptions) {
 fn make_incident(path: Path, name: PinName, options: IncidentOptions) {
   IncidentOptions { from, to, since, until } = options
   filter = Filter { from, to, since: since?.moment(), until: until?.moment() }
-  (pin, state) = store.incident(path, name, filter)
+  (pin, state, shortfall) = store.incident(path, name, filter)
   Console.print("pin {pin}")
 
   first = pin.stretch.first
@@ -201,6 +201,9 @@ fn make_incident(path: Path, name: PinName, options: IncidentOptions) {
   for broken in inquiry.broken_behind(state, first) {
     warn("{broken.name} has lost an opening event, so some equipment may be left out")
   }
+
+  if shortfall is some(reason) { warn("{reason.message}, so the stretch ends at event {pin.stretch.last}") }
+  fail_if_damaged(state) catch damage { warn("{damage}") }
 }
 
 fn print_entries(entries: [Entry]) {

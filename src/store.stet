@@ -311,8 +311,8 @@ pub fn pin(path: Path, new_pin: Pin) {
 }
 
 // Pins the stretch that the filter finds, with its opening events. Returns the incident once it's
-// on the disk, and the ring as it was found.
-pub fn incident(path: Path, name: PinName, filter: Filter) -> (Pin, Ring) {
+// on the disk, the ring as it was found, and why the stretch may be short.
+pub fn incident(path: Path, name: PinName, filter: Filter) -> (Pin, Ring, inquiry.Shortfall?) {
   claim if succeeds { has_synced_every_write() }
 
   // It saves the incident unless it's there already, and no header that it writes drops or changes
@@ -345,7 +345,8 @@ pub fn incident(path: Path, name: PinName, filter: Filter) -> (Pin, Ring) {
   var pins = copy writer.state.pins
   pins.add(new_pin)
   if pins != writer.state.pins { writer.write_header(pins) }
-  (new_pin, take writer.state)
+  shortfall = inquiry.shortfall(writer.state, writer.entries, filter)
+  (new_pin, take writer.state, shortfall)
 }
 
 // It doesn't look at the pin's events, so it works even if some are lost.
