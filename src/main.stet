@@ -202,7 +202,10 @@ fn make_incident(path: Path, name: PinName, options: IncidentOptions) {
     warn("{broken.name} has lost an opening event, so some equipment may be left out")
   }
 
-  if shortfall is some(reason) { warn("{reason.message}, so the stretch ends at event {pin.stretch.last}") }
+  if shortfall is some(reason) {
+    warn("{reason.message}, so the stretch ends at event {pin.stretch.last}")
+  }
+
   fail_if_damaged(state) catch damage { warn("{damage}") }
 }
 

@@ -574,3 +574,32 @@ test "append and feed both refuse a time that the log can't show" with scenarios
     expect output_of("read ring") == ""
   })
 }
+
+test "an option that's given twice is named, and nothing changes" with scenarios {
+  at = "2027-01-06T09:30:00Z"
+  with_tool(() => {
+    create_pinned_ring()
+    before = ring_bytes()
+    for (command, options, first, second) in [
+      ("create other", "--events", "2", "3"),
+      ("append ring signal S1 red", "--at", at, at),
+      ("read ring", "--name --pin", "S1", "S2"),
+      ("read ring", "--from --to", "1", "1"),
+      ("read ring", "--since --until", at, at),
+      ("state ring", "--to", "1", "2"),
+      ("state ring", "--until", at, at),
+      ("incident ring b", "--from --to", "1", "2"),
+      ("incident ring b", "--since --until", at, at),
+    ] {
+      for option in options.words() {
+        for separator in [" ", "="] {
+          result = run_command("{command} {option} {first} {option}{separator}{second}")
+          expect (result.exit_code, result.stdout) == (2, "")
+          expect result.stderr.contains("{option} was given twice")
+        }
+      }
+    }
+
+    expect ring_bytes() == before and read_file_bytes("other") is none
+  })
+}
