@@ -273,7 +273,7 @@ fn report(exit_code: u8, message: Str) -> u8 {
 }
 
 fn main() -> u8 {
-  command = cli.read<Command>("ringlog") catch e { return cli.report(e) }
+  command = cli.read<Command>("ringlog", reject_repeats: true) catch e { return cli.report(e) }
   run(command) catch e {
     return match e {
       ring.Refusal(reason) => report(exit_refused, "{reason}")
