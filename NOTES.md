@@ -1,11 +1,7 @@
 # Notes
 
 ## Open questions
-- Should a plain pin be able to take over the name of an incident on the same stretch? The renamed
-  pin is meant to be the only one left, but that would free the incident's opening events, against
-  rules 13 and 14. So for now that rename is refused, as is one between two incidents whose openings
-  damage has made differ. Release the one that isn't needed. The other choice is for the renamed pin
-  to inherit the opening, and so become an incident.
+None.
 
 ## Rules that must always hold
 1. A half-written or damaged event is never shown.
@@ -20,14 +16,17 @@
 8. Damage to one part of the file never hides a whole event that's still in its place.
 9. No command changes a file that it has found unusable: one that has the wrong size, has lost both
    headers, contradicts itself, or has a part that the disk fails to read.
-10. No number of readers can keep an event from being logged, and a busy feed can't keep a reader
-    out. A killed command leaves nobody waiting.
+10. However many commands wait, read or feed at once, logging keeps moving, each event gets its own
+    number, and every pin is honored. Busy feeds can't keep a reader out, and a killed command
+    leaves nobody waiting.
 11. `read`, `state` and `status` show the ring as it stood at one moment.
-12. `state` never shows a state that a missing event may have changed.
+12. `state` never shows a state that a missing event may have changed, and `state --until` never
+    prints an event with a later time.
 13. Short of damage, an acknowledged incident reads the same until it's released, through any crash
     and any amount of logging. Its opening events are pinned like any other.
 14. If an opening event is lost, the others stay pinned, and no older event is shown in its place.
-15. A rename logs no event and removes none.
+15. A rename logs no event and removes none. It never frees opening events, and never turns a plain
+    pin into an incident.
 16. Once a rename is acknowledged, the pin has its new name, through any crash.
 
 ## Limits
@@ -62,8 +61,11 @@ The owner has accepted these.
 - An event that was interrupted may be in the log though it wasn't acknowledged. Sending it again
   logs it twice. A second crash can take it away again, and free its number, until the next command
   that writes has finished.
-- A running `feed` reads the file again once it has been replaced or changed. Until then it doesn't
-  notice decay on the disk, or another program's edit that leaves the file's time as it was.
+- A running `feed` reads the file again once it has been replaced or changed, other than by the
+  events of another running `feed`. Until then it may not notice decay on the disk, or another
+  program's edit that leaves the file's time as it was or comes during a feed's turn.
+- A running `feed` keeps the ring open between its turns, with a shared lock on one byte beyond its
+  end. That holds up no command.
 - A pin, a release or a rename that was interrupted may show in `status`, and still be undone by a
   second crash, until the next command that writes. Repeat it. Repeating a pin succeeds, unless one
   of its events has been lost, and repeating a release or a rename that took effect is refused.
@@ -76,6 +78,8 @@ The owner has accepted these.
 - Times are kept to the microsecond. `--since` and `--until` drop anything finer, as `--at` does.
 - `--name` matches both a signal and points of that name.
 - `state` only counts an incident that begins at or before the event that it stops at.
+- If the next event is gone and a state would also show one from after `--until`, the refusal gives
+  the first reason. Of several events from after `--until`, it names the one that was logged first.
 - A repeated `incident` works out its stretch afresh, so it's refused if its options now match
   another stretch. Its line, there and in `status`, has the count of opening events that it was made
   with, even if some have been lost.
@@ -94,7 +98,8 @@ The owner has accepted these.
   A last line with no line break is bad, and so is one of over 4,096 bytes.
 - `read`, `state` and `status` never change the file, and report damage to any slot but the spare.
   Damage there, or to one copy of the header, looks like an interrupted write, and the next write
-  mends it. The other commands carry on past damaged slots without a word.
+  mends it. `incident` gives the same report as a warning, and the other commands carry on past
+  damaged slots without a word.
 - A damaged slot is reused after the blank ones and before any event, but none is while a pinned
   event is lost. The exception is the slot where the end marker seems to belong, which is always
   written.
@@ -108,8 +113,11 @@ The owner has accepted these.
   of it, and gives the same warning.
 - The system may fail a read of a whole page, usually eight slots, for one bad sector. `read` can
   only show what the system gives it.
-- A `feed` logs waiting events 64 to a turn. After it has waited for other commands, its next turn
-  is about as long as that wait, up to a second, so that it catches up with a backlog.
+- A `feed` logs waiting events 64 to a turn. After it has waited for other commands or read the file
+  again, its next turn makes up for the time in which nothing was logged, up to a second, so that it
+  catches up with a backlog. A turn takes no more than one read of its input, of about 64 KB.
+- If the commands ahead of one are killed, it may take a millisecond for each of them to notice, but
+  under a second in all.
 - A command that's suspended, as by Ctrl-Z, holds up later ones if it has its turn or is waiting for
   it. A command says so on standard error once it has waited for 10 s.
 - Commands still exclude one another, but go in no order, if the disk can't lock a file's bytes or

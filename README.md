@@ -23,7 +23,7 @@ Build it with `stet build -o ringlog`. Then:
 | Exit code | Meaning |
 |-|-|
 | 1 | Refused: every event is pinned, or a pin, incident, rename, release, state or `--pin` can't be honored |
-| 2 | A wrong command line or input line, or the file couldn't be read or written |
+| 2 | A wrong command line, as with an option that's given twice, or a wrong input line, or the file couldn't be read or written |
 | 3 | The file is damaged. `read` still prints the whole events, and names the lost ones if it can. For `read` and `state`, this outranks 1 |
 | 101 | The output couldn't be written, for which `feed` gives 2. An event may still have been logged |
 
@@ -49,10 +49,23 @@ It acknowledges with a line like `pin spad-7 5-7 opening 3`, and `release` frees
 uses two of the 100 places for pins.** Existing rings can take incidents, but earlier releases won't
 write to a ring while it has one, so restart `feed` with this release first.
 
+An incident that may keep less than was asked still exits with 0, and warns on standard error, even
+when it's repeated. It says so if:
+- the event just before its stretch is gone, or an incident that it builds on has lost an opening
+  event;
+- the event just after its stretch is gone, and isn't beyond `--to`;
+- that event is still to come, `--to` or `--until` is given, and each that's given lies beyond the
+  stretch's last event;
+- the ring is damaged, in the words that `read` would use.
+
 `state` takes `--to` and `--until`, and prints each piece of equipment's latest event as of the last
 event that they match. It looks back to the first missing number, and at the opening events of any
 incident that begins in that run. Other equipment is left out. It's refused if the next event is
 gone and isn't beyond `--to`, so use `--to` for the state at the very end of an old incident.
+
+**States go by the order of logging.** An event that was logged late can't be told from a clock that
+was set back. So if a state would show an event from after `--until`, it's refused, and you can use
+`--to` instead. **A late entry that has been overwritten can't be noticed.**
 
 If damage takes an opening event, `read`, `state` and `status` name its incident and exit with 3,
 until that's released. `read --pin` and `state` then leave out the opening events that they can't
@@ -99,6 +112,15 @@ writes has its own, so it waits only for those that were already under way. Each
 a lock that the system drops if it's killed. There's no helper file, so a ring can be copied alone,
 and read where nothing may be written. The ring has to be written on Linux, on a local disk.
 
+A crowd takes about as long as its commands would in a row. On a ring of 100,000 and 4 cores, 800
+`append`s took 21 s in a row and 20 s at once. With thousands, the system's list of locks starts to
+cost: 5,000 at once on a ring of 100 took 27 s, against about 10 s. test/crowd.py measures that.
+
+Running feeds follow one another's events, with no pass over the file. On a ring of a million, a
+backlog of 30,000 took 2.4 s alone, and 2.7 s beside a slow feed, whose events waited at most 0.34 s.
+Two backlogs at once took 5.2 s. test/feeds.py measures that. A feed still makes a pass after any
+other command has written, or a feed that has since ended, and then takes a longer turn.
+
 These were the longest waits over 30 events each from `feed` and `append`, with loops of `status`
 running. The ring had a million events, in the system's cache, and the machine had 4 cores. One
 `status` alone took 0.2 s, and they slow one another once they outnumber the cores. The times for
@@ -136,7 +158,9 @@ States and incidents:
 - A state never shows an event that a later one in the ring had replaced by then.
 - Nor is any event missing between one that it shows and where it stops, unless an incident's
   opening events stand in for that part, and no loss of one has been noticed.
-- A state is refused just when nothing matches, or the next event is gone and isn't beyond `--to`.
+- A state never shows an event whose time is after `--until`.
+- A state is refused if nothing matches, or the next event is gone and isn't beyond `--to`.
+  Otherwise it's only refused over an event from after `--until` that was its equipment's latest.
 - The rule for opening events picks each piece of equipment's latest, from where the incident says
   that they start up to its stretch. It picks the same ones whichever others are overwritten.
 
@@ -165,8 +189,8 @@ Writing:
 ## Where the proofs stop
 These are only tested:
 - Surviving kills, power cuts and failed syncs, and that an acknowledged number isn't used again.
-- That what a running `feed` remembers still matches the file's slots. The rules for writing rely on
-  that.
+- That what a running `feed` remembers still matches the file's slots, even once it has followed
+  another feed's events. The rules for writing rely on that.
 - That an incident gets the right stretch and opening events, that later commands find all of those
   again, and that the loss of one is noticed. So it isn't proved that every opening event is kept,
   or that `read --pin` shows the right ones.
@@ -176,9 +200,11 @@ These are only tested:
 - That an unusable file is salvaged at all, which pins it shows, which events are found when the
   disk fails a read, and that the commands which write leave it alone.
 - That no event is listed twice. The rules for states rely on that.
-- Which events the options match, which equipment an event is about, and that a state leaves out
-  nothing that it should show, and is in order.
-- That commands which run at once take turns, in order, and that a killed one holds nobody up.
+- Which events the options match, which equipment an event is about, how its time is read, and that
+  a state leaves out nothing that it should show, and is in order.
+- Which warnings an incident gives.
+- That commands which run at once take turns, in order and in good time, and that a killed one holds
+  nobody up.
 - How the command line and `feed`'s input are read, all that's printed, and the exit codes.
 
 The tests put faults at each file operation of a simulated disk, compare the store with a plain
