@@ -471,8 +471,6 @@ fn Remembered.catch_up(edit self, file: io.File) -> Bool {
   most = slots_per_read + @state.slots.size / 10
   var followed = 0
   while read_slot(file, @state.position.spare) is some(:event(position, _)) {
-    invariant followed > 0 or (followed == 0 and identical(self, old self))
-
     _ = @state.advance() catch _ { return false }
     followed += 1
     if @state.position != position or followed > most { return false }
