@@ -77,10 +77,18 @@ fn Promises.check_incidents(edit self, view: View) {
   }
 }
 
-// A rename adds, removes and frees no event, though a power cut may take an unacknowledged one. An
-// incident is held to the same promises under its new name.
+// A rename adds, removes and frees no event, though a power cut may take an unacknowledged one. The
+// event which that had given up is still in the spare, and can then come back. An incident is held
+// to the same promises under its new name.
 fn Promises.check_rename(edit self, before: View, after: View, name: PinName, new_name: PinName) {
-  expect after.events.all(event => before.events.has(event))
+  newest = before.state.position.newest
+  is_undone = newest > @newest and before.holds(newest) and not after.holds(newest)
+  for event in after.events.filter(event => not before.events.has(event)) {
+    expect is_undone
+      and before.record(before.spare) is some(:event(at, payload))
+      and event == Entry { number: at.newest, payload }
+  }
+
   for event in before.events {
     expect after.events.has(event) or not @events.has(event)
     expect after.state.protects(event.number) == before.state.protects(event.number)

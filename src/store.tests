@@ -162,6 +162,19 @@ test "renaming a pin to its own name makes an interrupted rename safe" {
   expect pin_names() == ["b"]
 }
 
+test "a power cut during a rename can undo an append whose sync failed, and loses nothing else" {
+  create_with(capacity: 2, events: 2)
+  pin("ring", Pin { name: "a", stretch: Stretch { first: 2, last: 2 } })
+  Disk.failing_changes = [2]  // The folder's sync and the event's write go through first.
+  expect append_next() fails io.Error { .. }
+  expect held() == [2, 3]
+
+  Disk.power_loss_after = 0
+  expect rename("ring", "a", "b") fails io.Error { .. }
+  Disk.restart(0)
+  expect held() == [1, 2] and pin_names() == ["a"]
+}
+
 test "an event whose sync failed is saved again, even if a damaged slot comes next" {
   create_with(capacity: 9, events: 17)  // Event 18 goes in the last slot of a block.
   spoil_slot(8)
