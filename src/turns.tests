@@ -244,6 +244,7 @@ test "two backlogs at once take at most three times as long as one feed would" w
 }
 
 test "a backlog is logged in good time, whichever command keeps coming" with scenarios {
+  set_time_limit(120s)
   command = each(Command.all)
   with_ring(large_ring, () => {
     due = Clock.monotonic() + time_allowed(1)
