@@ -6,7 +6,7 @@ import ./disks { garbling_disk }
 import ./events { Entry }
 import ./filters { Filter }
 import ./inquiry
-import ./pins { Pin, PinName, Stretch }
+import ./pins { Pin, PinName, Pins, Stretch }
 import ./ring { Ring }
 import ./slots { Number, Record, SlotIndex }
 import ./store
@@ -57,6 +57,21 @@ data Promises {
   overwritten: Number = 0,
   seen: Map<Number, Entry> = Map(),          // every event that the ring has ever shown
   incidents: List<(Pin, List<Entry>)> = [],  // each with its opening events as it was made
+  undoable: Undoable? = none,
+}
+
+// How things stood before an interrupted change to the pins. A power cut can bring that back, until
+// a command has finished.
+data Undoable { pins: Pins, incidents: List<(Pin, List<Entry>)> }
+
+// Returns whether this command's power cut has undone such a change.
+fn Promises.follow_undo(edit self, before: View, after: View, has_lost_power: Bool) -> Bool {
+  if after.state.pins == before.state.pins { return false }
+  earlier = replace(edit @undoable, Undoable { pins: before.state.pins, incidents: @incidents })
+  undoable = earlier else return false
+  if not has_lost_power or after.state.pins != undoable.pins { return false }
+  @incidents = undoable.incidents
+  true
 }
 
 // An incident shows only its own opening events, and is called broken just if one of them is gone.
@@ -77,10 +92,9 @@ fn Promises.check_incidents(edit self, view: View) {
   }
 }
 
-// A rename adds, removes and frees no event, though a power cut may take an unacknowledged one. The
-// event which that had given up is still in the spare, and can then come back. An incident is held
-// to the same promises under its new name.
-fn Promises.check_rename(edit self, before: View, after: View, name: PinName, new_name: PinName) {
+// A rename adds and removes no event, though a power cut may take an unacknowledged one. The
+// event which that had given up is still in the spare, and can then come back.
+fn Promises.check_events_across_rename(self, before: View, after: View) {
   newest = before.state.position.newest
   is_undone = newest > @newest and before.holds(newest) and not after.holds(newest)
   for event in after.events.filter(event => not before.events.has(event)) {
@@ -89,8 +103,12 @@ fn Promises.check_rename(edit self, before: View, after: View, name: PinName, ne
       and event == Entry { number: at.newest, payload }
   }
 
+  expect before.events.all(event => after.events.has(event) or not @events.has(event))
+}
+
+// A rename frees no event, and an incident is held to the same promises under its new name.
+fn Promises.check_rename(edit self, before: View, after: View, name: PinName, new_name: PinName) {
   for event in before.events {
-    expect after.events.has(event) or not @events.has(event)
     expect after.state.protects(event.number) == before.state.protects(event.number)
   }
 
@@ -148,6 +166,7 @@ fn run_a_command(edit rng: random.Rng, edit promises: Promises, before: View, st
   name = PinName("pin{rng.below(2)}")
   new_name = PinName("pin{rng.below(2)}")
   action = rng.below(8)
+  var is_interrupted = false
   {
     if action == 0 and not before.events.is_empty() {
       first = before.events[rng.below(before.events.size)].number
@@ -168,7 +187,10 @@ fn run_a_command(edit rng: random.Rng, edit promises: Promises, before: View, st
     }
   } catch e {
     match e {
-      io.Error(_) => expect fault <= 2
+      io.Error(_) => {
+        expect fault <= 2
+        is_interrupted = true
+      }
       store.Unusable(reason) => panic("{reason}")
       else => {}  // The model's tests check the refusals.
     }
@@ -177,7 +199,12 @@ fn run_a_command(edit rng: random.Rng, edit promises: Promises, before: View, st
   Disk.failing_changes = []
   if fault < 2 { Disk.restart(rng.below(256)) }
   after = look()
-  if action == 3 { promises.check_rename(before, after, name, new_name) }
+  if not is_interrupted { promises.undoable = none }
+  are_pins_undone = is_interrupted and promises.follow_undo(before, after, fault < 2)
+  if action == 3 {
+    promises.check_events_across_rename(before, after)
+    if not are_pins_undone { promises.check_rename(before, after, name, new_name) }
+  }
 
   // At most one event has gone, and it's the oldest that wasn't pinned.
   oldest = before.events.first_where(event => not before.state.protects(event.number))
@@ -211,7 +238,7 @@ fn run_a_command(edit rng: random.Rng, edit promises: Promises, before: View, st
   }
 }
 
-test "damage, power cuts and disk errors together take only what was damaged" (seed: u16) {
+fn check_steps(seed: u16) {
   var rng = random.new(seed), promises = Promises {}
   store.create("ring", 1 + rng.below(10))
   size = look().bytes.size
@@ -228,4 +255,13 @@ test "damage, power cuts and disk errors together take only what was damaged" (s
     promises.check_states(view)
     expect view.bytes.size == size
   }
+}
+
+test "damage, power cuts and disk errors together take only what was damaged" (seed: u16) {
+  check_steps(seed)
+}
+
+test "a power cut during a rename undoes only what a disk error had interrupted" {
+  (undoes_an_append, undoes_an_incident) = (u16(41), u16(721))
+  check_steps(each(undoes_an_append, undoes_an_incident))
 }
