@@ -92,15 +92,15 @@ fn Promises.check_incidents(edit self, view: View) {
   }
 }
 
-// A rename adds and removes no event, though a power cut may take an unacknowledged one. The
-// event which that had given up is still in the spare, and can then come back.
+// A rename adds and removes no event, though a power cut may undo an unacknowledged append. The
+// event which that had given up can then come back, in the slot that was the spare.
 fn Promises.check_events_across_rename(self, before: View, after: View) {
   newest = before.state.position.newest
-  is_undone = newest > @newest and before.holds(newest) and not after.holds(newest)
+  is_undone = newest > @newest and not after.holds(newest)
   for event in after.events.filter(event => not before.events.has(event)) {
     expect is_undone
-      and before.record(before.spare) is some(:event(at, payload))
-      and event == Entry { number: at.newest, payload }
+      and @seen.get(event.number) == event
+      and after.state.slots[before.spare] == :event(event.number)
   }
 
   expect before.events.all(event => after.events.has(event) or not @events.has(event))
@@ -262,6 +262,5 @@ test "damage, power cuts and disk errors together take only what was damaged" (s
 }
 
 test "a power cut during a rename undoes only what a disk error had interrupted" {
-  (undoes_an_append, undoes_an_incident) = (u16(41), u16(721))
-  check_steps(each(undoes_an_append, undoes_an_incident))
+  check_steps(each(41, 721, 50614))  // These undo an append, an incident and an end marker.
 }
