@@ -38,7 +38,7 @@ fn with_slots_swapped(bytes: [u8], a: SlotIndex, b: SlotIndex) -> List<u8> {
   swapped
 }
 
-fn change_the_file(edit rng: random.Rng, earlier: [List<u8>]) {
+fn change_the_file(edit rng: random.Rng, earlier: [List<u8>], edit is_rearranged: Bool) {
   (state, events) = store.read("ring", _ => true)
   var bytes = io.read("ring")
   (a, b) = (rng.below(state.slots.size), rng.below(state.slots.size))
@@ -62,29 +62,40 @@ fn change_the_file(edit rng: random.Rng, earlier: [List<u8>]) {
     :rearrange => if state.slots[a] is :event(_) and state.slots[b] is :event(_) {
       if state.slots.all(slot => slot is not :damaged) {
         put_in_place(edit rng, with_slots_swapped(bytes, SlotIndex(a), SlotIndex(b)))
+        is_rearranged = true
       }
     }
     :restore => put_in_place(edit rng, earlier[rng.below(earlier.size)])
   }
 }
 
-// Returns the numbers that were given out, and what the file then holds.
-fn turn(edit appender: Appender, path: Path, payloads: [Payload]) -> (List<Number>?, List<u8>) {
-  numbers = some(appender.append(path, payloads)) catch ring.Refusal(_) { none }
-  (numbers, io.read(path))
+type Outcome = logged(List<Number>) | refused | inconsistent
+
+// Returns how the turn ended, and what the file then holds.
+fn turn(edit appender: Appender, path: Path, payloads: [Payload]) -> (Outcome, List<u8>) {
+  outcome = Outcome.logged(appender.append(path, payloads)) catch e {
+    match e {
+      ring.Refusal(_) => :refused
+      store.Unusable(:inconsistent) => :inconsistent
+      else => panic("{e}")
+    }
+  }
+
+  (outcome, io.read(path))
 }
 
 // The feeds take turns at random, and the file is changed before about one turn in `feed_count`.
 fn check_feeds(seed: u16, feed_count: Size, changes_at_once: Int) {
   var rng = random.new(seed), feeds = List.filled_by(feed_count, _ => Appender())
   store.create("ring", 1 + rng.below(6 * feed_count))
-  var earlier: List<List<u8>> = [io.read("ring")]
+  var earlier: List<List<u8>> = [io.read("ring")], is_rearranged = false
   for step in 0..40 {
     _ = tasks.sleep(1s)
     if rng.below(feed_count) == 0 {
       for _ in 0..changes_at_once {
-        change_the_file(edit rng, earlier) catch e {
+        change_the_file(edit rng, earlier, edit is_rearranged) catch e {
           expect e is ring.Refusal(_) | pins.PinRefusal(_) | inquiry.Refusal(_)
+            or (is_rearranged and e is store.SalvagedEvents { reason: :inconsistent, .. })
         }
       }
     }
@@ -96,7 +107,15 @@ fn check_feeds(seed: u16, feed_count: Size, changes_at_once: Int) {
     io.copy_file("ring", "twin")
     var fresh = Appender()
     edit feed = feeds[rng.below(feed_count)]
-    expect turn(edit feed, "ring", payloads) == turn(edit fresh, "twin", payloads)
+    ended = turn(edit feed, "ring", payloads)
+    expect ended == turn(edit fresh, "twin", payloads)
+
+    // No run leaves events in swapped slots, and damage can bring that to light.
+    if ended.0 is :inconsistent {
+      expect is_rearranged
+      return
+    }
+
     earlier.push(io.read("ring"))
   }
 }
@@ -111,6 +130,10 @@ test "a feed acts as a fresh command would, even if other feeds log before and a
   seed: u16,
 ) {
   check_feeds(seed, feed_count: 3, changes_at_once: 2)
+}
+
+test "a feed refuses a file that has come to contradict itself, as a fresh command would" {
+  check_feeds(647, feed_count: 1, changes_at_once: 1)
 }
 
 test "a feed notices another command that's too quick to change the file's time" {
