@@ -13,8 +13,7 @@ import ./ring { Ending, Ring, Slot, Survey }
 import ./slots { Number, Payload, Record, SlotIndex, slot_size }
 import ./turns
 
-const slots_per_read = 512
-const max_slots = 1 << 32  // A slot's index has 32 bits.
+part store/layout, store/scan, store/salvage
 
 pub type Unusable =
   | no_header
@@ -32,13 +31,6 @@ pub Unusable is Shown {
     }
   }
 }
-
-fn header_offset(side: Side) -> Int {
-  if side == :first { 0 } else { header_size }
-}
-
-fn slot_offset(index: Int) -> Int { 2 * header_size + index * slot_size }
-fn file_size(capacity: Capacity) -> Int { slot_offset(capacity + 1) }
 
 // Makes an empty ring, whole or not at all. Every slot is written, so the disk's space is claimed
 // now.
@@ -68,10 +60,6 @@ pub fn create(path: Path, capacity: Capacity) {
     for index in 1..=capacity { add(slots.encode(:blank(ring.start), SlotIndex(index))) }
   })
 }
-
-// How `read` and `status` fail if the file can't be used as a ring: with what's left of it.
-pub data SalvagedEvents { reason: Unusable, entries: List<Entry>, pins: Pins }
-pub data SalvagedPins { reason: Unusable, pins: Pins }
 
 // Returns the ring's state, and the wanted events in order. It changes nothing, even after a crash.
 // They're gathered in memory, so that whoever is slow to take them doesn't hold up the writers.
@@ -165,41 +153,6 @@ fn read_ring(file: io.File, is_wanted: fn(Entry) -> Bool) -> (Ring, List<(SlotIn
   }
 
   (state, found)
-}
-
-// Whether the disk gave an error or no answer. A read also fails if the file is a folder, say.
-fn is_disk_fault(error: io.Error) -> Bool { error.reason is :other | :busy }
-
-fn unless_unreadable<T: Owned>(attempt: fn() -> T? fails io.Error) -> T? {
-  attempt() catch error {
-    if not is_disk_fault(error) { fail error }
-    none
-  }
-}
-
-// The spare slot may still have an event that has been given up.
-fn held_in_order(take found: List<(SlotIndex, Entry)>, held: [Slot]) -> List<Entry> {
-  claim every entry in result {
-    any (index, other) in old found { other == entry and held.get(index) == :event(entry.number) }
-  }
-
-  claim every (index, entry) in old found {
-    if held.get(index) == :event(entry.number) { result.has(entry) }
-  }
-
-  claim every i in 1..result.size { result[i - 1].number <= result[i].number }
-
-  var entries = List<Entry>()
-  for i, (index, entry) in take found {
-    invariant every (at, other) in (old found)[..i] {
-      if held.get(at) == :event(other.number) { entries.has(other) }
-    }
-
-    if held[index] == :event(entry.number) { entries.push(entry) }
-  }
-
-  entries.sort_by_int(entry => entry.number)
-  entries
 }
 
 spec fn has_synced_every_write() -> Bool {
@@ -626,280 +579,4 @@ fn Writer.write(self, offset: Int, bytes: [u8]) {
 
   @file.write_at(offset, bytes)
   @file.sync()
-}
-
-fn read_header(file: io.File) -> Current {
-  // It's the header that's in force in the file, and the file has the size that it gives.
-  claim never uses files except [files.read]
-  claim every contents: List<u8> {
-    if succeeds and io.holds(file.name, contents) {
-      contents.size == file_size(result.header.capacity)
-        and headers.current(
-          headers.decode(contents[..header_size]),
-          headers.decode(contents[header_size..2 * header_size]),
-        ) == result
-    }
-  }
-
-  current =
-    headers.current(read_copy(file, :first), read_copy(file, :second)) else fail Unusable.no_header
-  (actual, expected) = (file.size(), file_size(current.header.capacity))
-  if actual != expected { fail Unusable.wrong_size(actual, expected) }
-  current
-}
-
-fn read_copy(file: io.File, side: Side) -> Header? {
-  headers.decode(try file.read_exact(header_offset(side), header_size))
-}
-
-fn read_slot(file: io.File, index: SlotIndex) -> Record? {
-  slots.decode(try file.read_exact(slot_offset(index), slot_size), index)
-}
-
-// What a slot decodes to, in a file with these contents.
-spec fn record_in(contents: [u8], index: Int) -> Record? {
-  at = 2 * header_size + index * slot_size
-  slots.decode(try contents.slice(at, at + slot_size), try SlotIndex.of(index))
-}
-
-// The number of the whole event in a slot, or 0 if it has none.
-spec fn number_in(contents: [u8], index: Int) -> Int {
-  if record_in(contents, index) is some(:event(position, _)) { position.newest } else { 0 }
-}
-
-// How far a slot shows that the log had got. A marker only counts in the slot that it names.
-spec fn reached_in(contents: [u8], index: Int) -> Int {
-  match record_in(contents, index) {
-    some(:blank(position) | :event(position, _)) => position.newest
-    some(:end(position)) if position.spare == index => position.newest
-    else => 0
-  }
-}
-
-spec fn entry_in(contents: [u8], index: Int) -> Entry? {
-  :event(position, payload) = try record_in(contents, index) else return none
-  Entry { number: position.newest, payload }
-}
-
-spec fn is_stored(contents: [u8], index: Int, entry: Entry) -> Bool {
-  entry_in(contents, index) == entry
-}
-
-spec fn number_of(slot: Slot) -> Int {
-  if slot is :event(number) { number } else { 0 }
-}
-
-// Whether the ring has just the file's whole events, but for one in the spare slot, and carries on
-// from no earlier than any whole slot shows.
-spec fn is_ring_of(contents: [u8], state: Ring) -> Bool {
-  every index, slot in state.slots {
-    reached_in(contents, index) <= state.position.newest
-      and (index == state.position.spare or number_of(slot) == number_in(contents, index))
-  }
-}
-
-// Reads every slot, and works out from them where the log stands. It also returns each whole event
-// that's wanted, with its slot.
-fn scan(
-  file: io.File,
-  header: Header,
-  is_wanted: fn(Entry) -> Bool,
-) -> (Ring, Ending, List<(SlotIndex, Entry)>) {
-  claim never uses files except [files.read, is_wanted]
-  claim if succeeds {
-    result.0.slots.size == header.capacity + 1 and result.0.pins == header.pins
-  }
-
-  claim if succeeds { has_only_wanted(result.2, result.0.slots.size, is_wanted) }
-  claim every contents: List<u8> {
-    if succeeds and io.holds(file.name, contents) {
-      is_ring_of(contents, result.0)
-        and has_all_wanted(contents, result.0.slots.size, result.2, is_wanted)
-        and every (index, entry) in result.2 { is_stored(contents, index, entry) }
-    }
-  }
-
-  slot_count = header.capacity + 1
-  history_end = openings.history_end(header.pins)
-  var survey = Survey(), history = History(), found = List<(SlotIndex, Entry)>()
-  var buffer = List.filled(min(slots_per_read, slot_count) * slot_size, u8(0))
-  for first in 0..slot_count by slots_per_read {
-    invariant survey.slots.size == first
-    invariant has_only_wanted(found, first, is_wanted)
-    invariant every contents: List<u8> {
-      if io.holds(file.name, contents) {
-        agrees(contents, survey, found) and has_all_wanted(contents, first, found, is_wanted)
-      }
-    }
-
-    count = min(slots_per_read, slot_count - first)
-    edit piece = buffer[..count * slot_size]
-    if file.read_at(slot_offset(first), edit piece) < piece.size { fail file.error(:changed) }
-    for i in 0..count {
-      invariant survey.slots.size == first + i
-      invariant has_only_wanted(found, first + i, is_wanted)
-      invariant every contents: List<u8> {
-        if io.holds(file.name, contents) {
-          agrees(contents, survey, found) and has_all_wanted(contents, first + i, found, is_wanted)
-        }
-      }
-
-      index = SlotIndex(first + i)
-      record = slots.decode(piece[i * slot_size..(i + 1) * slot_size], index)
-      prove every contents: List<u8> {
-        if io.holds(file.name, contents) { record_in(contents, index) == record }
-      }
-
-      survey.add(record)
-      if take record is some(:event(position, payload)) {
-        entry = Entry { number: position.newest, payload }
-        if entry.number < history_end { history.add(entry) }
-        if is_wanted(entry) { found.push((index, entry)) }
-      }
-    }
-  }
-
-  (state, ending) = ring.recover(survey, header.pins, history) catch _ {
-    fail Unusable.inconsistent
-  }
-
-  (state, ending, found)
-}
-
-// Whether `found` has only wanted events, from the first `count` slots.
-spec fn has_only_wanted(
-  found: [(SlotIndex, Entry)],
-  count: Int,
-  is_wanted: fn(Entry) -> Bool,
-) -> Bool {
-  every (index, entry) in found { index < count and is_wanted(entry) }
-}
-
-// Whether `found` has each wanted event that's whole in the first `count` slots.
-spec fn has_all_wanted(
-  contents: [u8],
-  count: Int,
-  found: [(SlotIndex, Entry)],
-  is_wanted: fn(Entry) -> Bool,
-) -> Bool {
-  every index in 0..count {
-    if entry_in(contents, index) is some(entry) and is_wanted(entry) {
-      any (at, other) in found { at == index and other == entry }
-    }
-  }
-}
-
-// Whether what the scan has gathered so far is what the file has.
-spec fn agrees(contents: [u8], survey: Survey, found: [(SlotIndex, Entry)]) -> Bool {
-  (every index, slot in survey.slots {
-    number_of(slot) == number_in(contents, index)
-      and reached_in(contents, index) <= survey.latest.newest
-  }) and (every (index, entry) in found { is_stored(contents, index, entry) })
-}
-
-// What a slot decodes to, once any of it that's beyond the end of the file is taken to be zeros.
-spec fn record_left_in(contents: [u8], index: Int) -> Record? {
-  at = 2 * header_size + index * slot_size
-  if at + slot_size <= contents.size { return record_in(contents, index) }
-  rest = try contents.slice(at, contents.size)
-  slots.decode(rest + List.filled(slot_size - rest.size, u8(0)), try SlotIndex.of(index))
-}
-
-// Whether each entry is wanted, and has the number and the text of a slot whose checksum is right.
-spec fn has_only_whole(contents: [u8], entries: [Entry], is_wanted: fn(Entry) -> Bool) -> Bool {
-  every entry in entries {
-    is_wanted(entry) and any index: SlotIndex {
-      record_left_in(contents, index) is some(:event(position, payload))
-        and position.newest == entry.number
-        and payload == entry.payload
-    }
-  }
-}
-
-// Whether the entries have each wanted event that's whole in the first `count` slots.
-spec fn has_all_whole(
-  contents: [u8],
-  count: Int,
-  entries: [Entry],
-  is_wanted: fn(Entry) -> Bool,
-) -> Bool {
-  every index in 0..count {
-    if entry_in(contents, index) is some(entry) and is_wanted(entry) { entries.has(entry) }
-  }
-}
-
-spec fn has_failed_a_read() -> Bool { not (io.File.read_at never failed) }
-
-// Returns the wanted events, in order, of a file that can't be used as a ring. It goes by each
-// slot's checksum alone, since the header and the other slots may be wrong.
-fn salvage(file: io.File, is_wanted: fn(Entry) -> Bool) -> List<Entry> {
-  claim never uses files except [files.read, is_wanted]
-  claim if succeeds {
-    every i in 1..result.size { result[i - 1].number <= result[i].number }
-  }
-
-  claim every contents: List<u8> {
-    if succeeds and io.holds(file.name, contents) {
-      has_only_whole(contents, result, is_wanted)
-        and (has_failed_a_read() or has_all_whole(contents, max_slots, result, is_wanted))
-    }
-  }
-
-  slot_count = min((file.size() - slot_offset(0)).ceil_div(slot_size), max_slots)
-  var entries = List<Entry>()
-  for first in 0..slot_count by slots_per_read {
-    invariant every contents: List<u8> {
-      if io.holds(file.name, contents) {
-        has_only_whole(contents, entries, is_wanted)
-          and (has_failed_a_read() or has_all_whole(contents, first, entries, is_wanted))
-      }
-    }
-
-    count = min(slots_per_read, slot_count - first)
-    piece = unless_unreadable(() => file.read_exact(slot_offset(first), count * slot_size))
-    for i in 0..count {
-      invariant every contents: List<u8> {
-        if io.holds(file.name, contents) {
-          has_only_whole(contents, entries, is_wanted)
-            and (has_failed_a_read() or has_all_whole(contents, first + i, entries, is_wanted))
-        }
-      }
-
-      index = SlotIndex(first + i)
-      record = if piece is some(bytes) {
-        slots.decode(bytes[i * slot_size..(i + 1) * slot_size], index)
-      } else {
-        unless_unreadable(() => read_padded_slot(file, index))
-      }
-
-      prove every contents: List<u8> {
-        if io.holds(file.name, contents) and (record is not none or io.File.read_at never failed) {
-          record_left_in(contents, index) == record
-        }
-      }
-
-      if take record is some(:event(position, payload)) {
-        entry = Entry { number: position.newest, payload }
-        if is_wanted(entry) { entries.push(entry) }
-      }
-    }
-  }
-
-  entries.sort_by_int(entry => entry.number)
-  entries
-}
-
-// Returns no pins if neither copy of the header is whole.
-fn salvage_pins(file: io.File) -> Pins {
-  first = unless_unreadable(() => read_copy(file, :first))
-  second = unless_unreadable(() => read_copy(file, :second))
-  headers.current(first, second)?.header.pins else Pins()
-}
-
-// A slot ends in zeros, so its event is still whole if the file has been cut off among those.
-fn read_padded_slot(file: io.File, index: SlotIndex) -> Record? {
-  var bytes = [u8(0); slot_size]
-  size = file.read_at(slot_offset(index), edit bytes)
-  bytes[size..].fill(0)
-  slots.decode(bytes, index)
 }
