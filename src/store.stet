@@ -186,7 +186,7 @@ pub fn pin(path: Path, new_pin: Pin) {
     }
   }
 
-  var writer = Writer.open(path, _ => false)
+  var writer = Writer.open(lock_to_write(path))
   if writer.state.first_gap(new_pin.stretch) is some(missing) { fail NotHeld { missing } }
   var pins = copy writer.state.pins
   pins.add(new_pin)
@@ -215,20 +215,21 @@ pub fn incident(path: Path, name: PinName, filter: Filter) -> (Pin, Ring, inquir
 
   // It succeeds only if the ring holds the whole stretch.
   claim if succeeds {
-    any Writer.open returned writer {
+    any Writer.open_and_read returned opened {
       every number: Number {
-        if result.0.stretch.has(number) { ring.holds(writer.state.slots, number) }
+        if result.0.stretch.has(number) { ring.holds(opened.0.state.slots, number) }
       }
     }
   }
 
-  var writer = Writer.open(path, entry => entry.number <= (filter.to else slots.max_number))
-  new_pin = inquiry.incident(writer.state, writer.entries, name, filter)
+  to = filter.to else slots.max_number
+  var (writer, entries) = Writer.open_and_read(lock_to_write(path), entry => entry.number <= to)
+  new_pin = inquiry.incident(writer.state, entries, name, filter)
   if writer.state.first_gap(new_pin.stretch) is some(missing) { fail NotHeld { missing } }
   var pins = copy writer.state.pins
   pins.add(new_pin)
   if pins != writer.state.pins { writer.write_header(pins) }
-  shortfall = inquiry.shortfall(writer.state, writer.entries, filter)
+  shortfall = inquiry.shortfall(writer.state, entries, filter)
   (new_pin, take writer.state, shortfall)
 }
 
@@ -253,9 +254,9 @@ pub fn rename(path: Path, old_name: PinName, new_name: PinName) {
 
   // It writes no slot, but to finish what the last run left undone.
   claim Writer.write_event never called
-  claim never uses Writer.write_slot except [Writer.open]
+  claim never uses Writer.write_slot except [Writer.repair]
 
-  var writer = Writer.open(path, _ => false)
+  var writer = Writer.open(lock_to_write(path))
   var pins = copy writer.state.pins
   pins.rename(old_name, new_name)
   if pins != writer.state.pins { writer.write_header(pins) }
@@ -275,7 +276,7 @@ pub fn release(path: Path, name: PinName) {
         or saved.all == found.header.pins.all.filter(other => other.name != name))
   }
 
-  var writer = Writer.open(path, _ => false)
+  var writer = Writer.open(lock_to_write(path))
   var pins = copy writer.state.pins
   pins.release(name)
   writer.write_header(pins)

@@ -52,7 +52,7 @@ pub fn Appender.append(edit self, path: Path, payloads: [Payload]) -> List<Numbe
   }
 
   began = Clock.monotonic()
-  var writer = Writer.open(path, _ => false, @known.take()), numbers = List<Number>()
+  var writer = Writer.resume(lock_to_write(path), @known.take()), numbers = List<Number>()
   @delay = Clock.monotonic() - began
   for payload in payloads {
     invariant if numbers.last() is some(newest) { newest == writer.state.position.newest }
@@ -65,6 +65,29 @@ pub fn Appender.append(edit self, path: Path, payloads: [Payload]) -> List<Numbe
   @voucher = turns.vouch(path, hash_of(stat, writer.state))
   @known = Remembered { state: take writer.state, stat }
   numbers
+}
+
+// Carries on from the remembered ring if that can be trusted, and otherwise opens the file afresh.
+fn Writer.resume(take locked: Locked, take known: Remembered?) -> Writer {
+  claim if succeeds { result.is_settled() and has_synced_every_write() }
+
+  // The ring is the one that it has just scanned, unless the remembered one seems unchanged.
+  claim if succeeds {
+    is_unchanged returned true or any scan returned scanned { identical(result.state, scanned.0) }
+  }
+
+  // It goes by the header that was found, even with a ring that was remembered.
+  claim if succeeds {
+    result.goes_by(old locked.current.header)
+      and (old locked.current.is_mirrored or Writer.write_header returned _)
+  }
+
+  if edit known is some(behind) and not behind.catch_up(locked.file) { known = none }
+  if take known is some(remembered) and is_unchanged(locked.file, locked.current, remembered) {
+    return Writer { file: take locked.file, current: locked.current, state: take remembered.state }
+  }
+
+  Writer.open(locked)
 }
 
 // Takes in the events that other feeds have logged since, each of which names the next one's slot.

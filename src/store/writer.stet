@@ -1,9 +1,30 @@
 // One turn at changing the file. Every write to a ring that has been created is made here.
 part of store
 
-// One turn at changing the file. It holds the lock until it's dropped. `entries` has the events
-// that were wanted from its pass over the file, if it made one.
-type Writer { file: io.File, current: Current, state: Ring, entries: List<Entry> = [] }
+// The file once it's this command's turn to write, and the header that's in force.
+type Locked { path: Path, file: io.File, current: Current }
+
+fn lock_to_write(path: Path) -> Locked {
+  // It has the file to itself before it reads anything.
+  claim before read_header(_) {
+    last io.File.lock(_, _, is_shared) returned _ and not is_shared
+  }
+
+  claim if succeeds { last read_header returned found and result.current == found }
+
+  // The size that writes are kept within is the file's own.
+  claim if succeeds {
+    last io.File.size returned size and size == file_size(result.current.header.capacity)
+  }
+
+  file = io.open_to_write(path, create: false)
+  turns.wait_for_turn(file, :writer)
+  current = read_header(file)
+  Locked { path, file, current }
+}
+
+// It holds the lock until it's dropped.
+type Writer { file: io.File, current: Current, state: Ring }
   claim @state.slots.size == @current.header.capacity + 1
 
 // Whether the ring goes by the header's pins, and those are on the disk in both copies.
@@ -11,54 +32,56 @@ spec fn Writer.is_settled(self) -> Bool {
   @current.is_mirrored and @current.header.pins == @state.pins
 }
 
-// First finishes whatever the last run left undone, so that nothing is built on a write that a
-// power cut could still take back.
-fn Writer.open(path: Path, is_wanted: fn(Entry) -> Bool, take known: Remembered? = none) -> Writer {
-  claim if succeeds { result.is_settled() and has_synced_every_write() }
+// Whether it keeps to this header's pins and capacity.
+spec fn Writer.goes_by(self, header: Header) -> Bool {
+  @state.pins == header.pins and @current.header.capacity == header.capacity
+}
 
-  // It has the file to itself before it reads anything.
-  claim before read_header(_) {
-    last io.File.lock(_, _, is_shared) returned _ and not is_shared
+// Makes a pass over the file, and repairs it.
+fn Writer.open(take locked: Locked) -> Writer { Writer.open_and_read(locked, _ => false).0 }
+
+// It also returns the wanted events from that pass, in order.
+fn Writer.open_and_read(
+  take locked: Locked,
+  is_wanted: fn(Entry) -> Bool,
+) -> (Writer, List<Entry>) {
+  claim if succeeds { result.0.is_settled() and has_synced_every_write() }
+
+  // The ring is the one that it has just scanned.
+  claim if succeeds {
+    any scan returned scanned { identical(result.0.state, scanned.0) }
   }
 
-  // The ring is the one that it has just scanned, unless the remembered one seems unchanged.
+  // It goes by the header that was found, and puts that in both copies if it isn't there.
   claim if succeeds {
-    is_unchanged returned true or any scan returned scanned { identical(result.state, scanned.0) }
-  }
-
-  // The size that its writes are kept within is the file's own.
-  claim if succeeds {
-    last io.File.size returned size and size == file_size(result.current.header.capacity)
-  }
-
-  // The pins that it goes by are the header's, even if it was given a ring that was remembered.
-  claim if succeeds {
-    last read_header returned found
-      and result.state.pins == found.header.pins
-      and (found.is_mirrored or Writer.write_header returned _)
+    result.0.goes_by(old locked.current.header)
+      and (old locked.current.is_mirrored or Writer.write_header returned _)
   }
 
   claim before Writer.write_header(writer, saved) {
-    last read_header returned found and saved == found.header.pins and writer.current == found
+    saved == old locked.current.header.pins and writer.current == old locked.current
   }
 
-  file = io.open_to_write(path, create: false)
-  turns.wait_for_turn(file, :writer)
-  current = read_header(file)
-  if edit known is some(behind) and not behind.catch_up(file) { known = none }
-  if take known is some(remembered) and is_unchanged(file, current, remembered) {
-    return Writer { file, current, state: take remembered.state }
-  }
-
+  Locked { path, file, current } = take locked
   (state, ending, wanted) = scan(file, current.header, is_wanted)
   entries = held_in_order(wanted, state.slots)
-  var writer = Writer { file, current, state, entries }
+  var writer = Writer { file, current, state }
+  writer.repair(path, ending)
+  (writer, entries)
+}
+
+// Finishes whatever the last run left undone, so that nothing is built on a write that a power cut
+// could still take back.
+fn Writer.repair(edit self, path: Path, ending: Ending) {
+  proved require @current.header.pins == @state.pins
+  proved require if ending == :unconfirmed {
+    not ring.is_pinned(:event(@state.position.newest), @state.pins, @state.openings)
+  }
 
   io.sync_parent(path)  // Whoever created the file may have been killed before its name was safe.
-  if not current.is_mirrored { writer.write_header(current.header.pins) }
-  if ending == :unconfirmed { writer.rewrite_newest() }
-  if ending != :marked { writer.write_end() }
-  writer
+  if not @current.is_mirrored { @write_header(copy @current.header.pins) }
+  if ending == :unconfirmed { @rewrite_newest() }
+  if ending != :marked { @write_end() }
 }
 
 // Writes both copies, so that damage to one loses no pin. A copy whose sync failed still reads
