@@ -91,7 +91,8 @@ pub fn Survey.add(edit self, record: Record?) {
 }
 
 // `queue` has the slots that may be reused, in the order that they will be. `fingerprint` is a hash
-// of the slots and the opening events, by which two feeds can tell that they see the same ring.
+// of the slots and the opening events, by which two feeds can tell that they see the same ring
+// (see store/appender.stet).
 pub type Ring {
   pub readonly pins: Pins,
   pub readonly openings: Openings,

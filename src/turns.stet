@@ -10,8 +10,8 @@
 // The line only decides the order. Two commands that come at once may take the same place, and the
 // file's lock still keeps them apart.
 //
-// Between its turns, a feed vouches for how it left the file. It locks one more byte, which stands
-// for a hash of that, and which keeps no command waiting.
+// A voucher is a lock on one more byte, which stands for a hash, and keeps no command waiting.
+// store/appender.stet says what feeds vouch for, and when they trust one another.
 import io
 import tasks
 

@@ -1,10 +1,17 @@
-// Appends for a running feed, which remembers the ring between its turns.
+// Appends for a running feed, which remembers the ring between its turns to save a pass over the
+// file. It may trust what it remembers if both of these hold, which `Remembered.confirm` decides:
+//
+// 1. Nobody else has written, or only other feeds have. The file's identity and time show the
+//    first. For the second, it follows those feeds' events. They can't show that nothing else has
+//    changed, so a feed also has to vouch that it left just the resulting ring in this file.
+// 2. The header and the end marker agree with the ring. A command can be too quick to change the
+//    file's time, but it can't change the pins or the events without overwriting one of those.
 part of store
 
-// Appends events, and holds the lock only while it does. It remembers the ring from one call to the
-// next, and reads the whole file again only if it has been changed, other than by a running feed.
+// It holds the file's lock only during a call.
 pub type Appender {
   known: Remembered? = none,
+  // Nothing reads this. It's a lock that other feeds look for, and it lasts while it's kept here.
   voucher: io.File? = none,
   // How long its last call took before it could write, in waiting and in reading the file.
   pub readonly delay: Duration = 0s,
@@ -12,11 +19,6 @@ pub type Appender {
 
 // The ring as a turn left it, and the identity and time that its file had then.
 data Remembered { state: Ring, stat: io.Stat }
-
-// What a feed vouches for: that the file with this identity and time holds this ring.
-fn hash_of(stat: io.Stat, state: Ring) -> u64 {
-  xxh.xxh64("{stat.device} {stat.inode} {stat.modified}", seed: state.fingerprint)
-}
 
 pub fn Appender.new() -> Appender { Appender {} }
 
@@ -62,7 +64,7 @@ pub fn Appender.append(edit self, path: Path, payloads: [Payload]) -> List<Numbe
 
   writer.write_end()
   stat = writer.file.stat()
-  @voucher = turns.vouch(path, hash_of(stat, writer.state))
+  @voucher = turns.vouch(path, voucher_hash(stat, writer.state))
   @known = Remembered { state: take writer.state, stat }
   numbers
 }
@@ -71,9 +73,10 @@ pub fn Appender.append(edit self, path: Path, payloads: [Payload]) -> List<Numbe
 fn Writer.resume(take locked: Locked, take known: Remembered?) -> Writer {
   claim if succeeds { result.is_settled() and has_synced_every_write() }
 
-  // The ring is the one that it has just scanned, unless the remembered one seems unchanged.
+  // The ring is the one that it has just scanned, unless the remembered one was confirmed.
   claim if succeeds {
-    is_unchanged returned true or any scan returned scanned { identical(result.state, scanned.0) }
+    (any Remembered.confirm returned confirmed { identical(some(result.state), confirmed) })
+      or any scan returned scanned { identical(result.state, scanned.0) }
   }
 
   // It goes by the header that was found, even with a ring that was remembered.
@@ -82,46 +85,55 @@ fn Writer.resume(take locked: Locked, take known: Remembered?) -> Writer {
       and (old locked.current.is_mirrored or Writer.write_header returned _)
   }
 
-  if edit known is some(behind) and not behind.catch_up(locked.file) { known = none }
-  if take known is some(remembered) and is_unchanged(locked.file, locked.current, remembered) {
-    return Writer { file: take locked.file, current: locked.current, state: take remembered.state }
+  if take known is some(remembered) and take remembered.confirm(locked) is some(state) {
+    return Writer { file: take locked.file, current: locked.current, state }
   }
 
   Writer.open(locked)
 }
 
-// Takes in the events that other feeds have logged since, each of which names the next one's slot.
-// They can't show that nothing else has changed, so they only count if a feed vouches that it left
-// just this ring in the file. Returns false if they don't, and the ring is then of no use.
-fn Remembered.catch_up(edit self, file: io.File) -> Bool {
+// Returns the ring as it is now, or none if only a pass over the file can tell.
+fn Remembered.confirm(take self, locked: Locked) -> Ring? {
   claim never uses files except [files.read]
-  claim if succeeds and result {
-    identical(self, old self) or turns.is_vouched_for returned true
+  claim if succeeds and result is some(confirmed) {
+    (identical(confirmed, old @state) and last io.File.stat returned seen and seen == old @stat)
+      or turns.is_vouched_for returned true
   }
 
-  // It's about ten times slower to read slots one at a time, so after this many, a pass is better.
-  most = slots_per_read + @state.slots.size / 10
-  var followed = 0
-  while read_slot(file, @state.position.spare) is some(:event(position, _)) {
-    _ = @state.advance() catch _ { return false }
-    followed += 1
-    if @state.position != position or followed > most { return false }
-  }
+  claim if succeeds and result is not none { agrees_with_header_and_marker returned true }
 
-  stat = file.stat()
-  if not turns.is_vouched_for(file, hash_of(stat, @state)) { return followed == 0 }
-  @stat = stat
-  true
+  var state = take @state
+  followed = try follow_events(locked.file, edit state)
+  stat = locked.file.stat()
+  is_untouched = followed == 0 and stat == @stat
+  is_accounted_for = is_untouched or turns.is_vouched_for(locked.file, voucher_hash(stat, state))
+  if is_accounted_for and agrees_with_header_and_marker(locked, state) { state } else { none }
 }
 
-// The stat shows that the file has been replaced or edited, unless an edit came within a tick of
-// the disk's clock. Another command can be that quick, but it can't change the events or the pins
-// without overwriting the end marker or a header.
-fn is_unchanged(file: io.File, current: Current, remembered: Remembered) -> Bool {
-  Remembered { state, stat } = remembered
-  file.stat() == stat
-    and current.is_mirrored
-    and current.header.pins == state.pins
-    and current.header.capacity + 1 == state.slots.size
-    and read_slot(file, state.position.spare) == :end(state.position)
+// Takes in the events that have been logged since, each of which names the next one's slot, and
+// returns how many there were. Returns none if they can't be followed, and `state` is then spoiled.
+fn follow_events(file: io.File, edit state: Ring) -> Int? {
+  // It's about ten times slower to read slots one at a time, so after this many, a pass is better.
+  most = slots_per_read + state.slots.size / 10
+  var followed = 0
+  while read_slot(file, state.position.spare) is some(:event(position, _)) {
+    _ = state.advance() catch _ { return none }
+    followed += 1
+    if state.position != position or followed > most { return none }
+  }
+
+  followed
+}
+
+// What a feed vouches for: that the file with this identity and time holds this ring. The ring's
+// fingerprint stands for its slots and its opening events.
+fn voucher_hash(stat: io.Stat, state: Ring) -> u64 {
+  xxh.xxh64("{stat.device} {stat.inode} {stat.modified}", seed: state.fingerprint)
+}
+
+fn agrees_with_header_and_marker(locked: Locked, state: Ring) -> Bool {
+  locked.current.is_mirrored
+    and locked.current.header.pins == state.pins
+    and locked.current.header.capacity + 1 == state.slots.size
+    and read_slot(locked.file, state.position.spare) == :end(state.position)
 }
