@@ -155,10 +155,29 @@ fn read_ring(file: io.File, is_wanted: fn(Entry) -> Bool) -> (Ring, List<(SlotIn
   (state, found)
 }
 
-// Returns the event's number, once it's on the disk.
+// Returns the event's number, once it's on the disk. It has no next turn, so unlike an Appender it
+// remembers nothing and vouches for nothing.
 pub fn append(path: Path, payload: Payload) -> Number {
-  var appender = Appender()
-  appender.append(path, [payload])[0]
+  claim if succeeds { has_synced_every_write() }
+
+  // It logs just this payload, and answers with its number. The end marker comes last.
+  claim before Writer.write_event(_, logged) {
+    logged == payload and Writer.write_event never called
+  }
+
+  claim if succeeds {
+    last Writer.write_event returned number and number == result and has_ended_with_marker(result)
+  }
+
+  // A header that it repairs has the pins that it found.
+  claim before Writer.write_header(_, saved) {
+    last read_header returned found and saved == found.header.pins
+  }
+
+  var writer = Writer.open(lock_to_write(path))
+  number = writer.write_event(payload)
+  writer.write_end()
+  number
 }
 
 // A stretch can only be pinned if all of it is there, so that a pin never promises too much.

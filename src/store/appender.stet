@@ -41,12 +41,7 @@ pub fn Appender.append(edit self, path: Path, payloads: [Payload]) -> List<Numbe
   }
 
   // The end marker comes last, and confirms the last of them.
-  claim if succeeds and result.last() is some(newest) {
-    last Writer.write_slot(_, target, record) returned _
-      and record is :end(position)
-      and position.newest == newest
-      and position.spare == target
-  }
+  claim if succeeds and result.last() is some(newest) { has_ended_with_marker(newest) }
 
   // A header that it repairs has the pins that it found.
   claim before Writer.write_header(_, saved) {
@@ -71,7 +66,11 @@ pub fn Appender.append(edit self, path: Path, payloads: [Payload]) -> List<Numbe
 
 // Carries on from the remembered ring if that can be trusted, and otherwise opens the file afresh.
 fn Writer.resume(take locked: Locked, take known: Remembered?) -> Writer {
-  claim if succeeds { result.is_settled() and has_synced_every_write() }
+  claim if succeeds { result.is_settled() }
+  claim if succeeds { has_synced_every_write() }
+
+  // It goes by the header that was found, even with a ring that was remembered.
+  claim if succeeds { result.goes_by(old locked.current) }
 
   // The ring is the one that it has just scanned, unless the remembered one was confirmed.
   claim if succeeds {
@@ -79,10 +78,8 @@ fn Writer.resume(take locked: Locked, take known: Remembered?) -> Writer {
       or any scan returned scanned { identical(result.state, scanned.0) }
   }
 
-  // It goes by the header that was found, even with a ring that was remembered.
-  claim if succeeds {
-    result.goes_by(old locked.current.header)
-      and (old locked.current.is_mirrored or Writer.write_header returned _)
+  claim before Writer.write_header(writer, saved) {
+    saved == old locked.current.header.pins and writer.current == old locked.current
   }
 
   if take known is some(remembered) and take remembered.confirm(locked) is some(state) {

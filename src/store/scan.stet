@@ -13,6 +13,7 @@ fn scan(
     result.0.slots.size == header.capacity + 1 and result.0.pins == header.pins
   }
 
+  claim if succeeds and result.1 == :unconfirmed { not is_newest_pinned(result.0) }
   claim if succeeds { has_only_wanted(result.2, result.0.slots.size, is_wanted) }
   claim every contents: List<u8> {
     if succeeds and io.holds(file.name, contents) {
@@ -92,6 +93,10 @@ fn held_in_order(take found: List<(SlotIndex, Entry)>, held: [Slot]) -> List<Ent
 
   entries.sort_by_int(entry => entry.number)
   entries
+}
+
+spec fn is_newest_pinned(state: Ring) -> Bool {
+  ring.is_pinned(:event(state.position.newest), state.pins, state.openings)
 }
 
 // The number of the whole event in a slot, or 0 if it has none.

@@ -10,7 +10,9 @@ fn lock_to_write(path: Path) -> Locked {
     last io.File.lock(_, _, is_shared) returned _ and not is_shared
   }
 
-  claim if succeeds { last read_header returned found and result.current == found }
+  claim if succeeds {
+    last read_header returned found and identical(result.current, found)
+  }
 
   // The size that writes are kept within is the file's own.
   claim if succeeds {
@@ -32,32 +34,44 @@ spec fn Writer.is_settled(self) -> Bool {
   @current.is_mirrored and @current.header.pins == @state.pins
 }
 
-// Whether it keeps to this header's pins and capacity.
-spec fn Writer.goes_by(self, header: Header) -> Bool {
-  @state.pins == header.pins and @current.header.capacity == header.capacity
+// Whether it goes by the header that was found, and has put that in both copies if it wasn't there.
+spec fn Writer.goes_by(self, found: Current) -> Bool {
+  @state.pins == found.header.pins
+    and @current.header.capacity == found.header.capacity
+    and (found.is_mirrored or Writer.write_header returned _)
 }
 
 // Makes a pass over the file, and repairs it.
-fn Writer.open(take locked: Locked) -> Writer { Writer.open_and_read(locked, _ => false).0 }
+fn Writer.open(take locked: Locked) -> Writer {
+  claim if succeeds { result.is_settled() }
+  claim if succeeds { has_synced_every_write() }
+  claim if succeeds { result.goes_by(old locked.current) }
+  claim if succeeds {
+    any scan returned scanned { identical(result.state, scanned.0) }
+  }
+
+  claim before Writer.write_header(writer, saved) {
+    saved == old locked.current.header.pins and writer.current == old locked.current
+  }
+
+  Writer.open_and_read(locked, _ => false).0
+}
 
 // It also returns the wanted events from that pass, in order.
 fn Writer.open_and_read(
   take locked: Locked,
   is_wanted: fn(Entry) -> Bool,
 ) -> (Writer, List<Entry>) {
-  claim if succeeds { result.0.is_settled() and has_synced_every_write() }
+  claim if succeeds { result.0.is_settled() }
+  claim if succeeds { has_synced_every_write() }
+  claim if succeeds { result.0.goes_by(old locked.current) }
 
   // The ring is the one that it has just scanned.
   claim if succeeds {
     any scan returned scanned { identical(result.0.state, scanned.0) }
   }
 
-  // It goes by the header that was found, and puts that in both copies if it isn't there.
-  claim if succeeds {
-    result.0.goes_by(old locked.current.header)
-      and (old locked.current.is_mirrored or Writer.write_header returned _)
-  }
-
+  // A repair only copies the header that was found.
   claim before Writer.write_header(writer, saved) {
     saved == old locked.current.header.pins and writer.current == old locked.current
   }
@@ -74,9 +88,7 @@ fn Writer.open_and_read(
 // could still take back.
 fn Writer.repair(edit self, path: Path, ending: Ending) {
   proved require @current.header.pins == @state.pins
-  proved require if ending == :unconfirmed {
-    not ring.is_pinned(:event(@state.position.newest), @state.pins, @state.openings)
-  }
+  proved require if ending == :unconfirmed { not is_newest_pinned(@state) }
 
   io.sync_parent(path)  // Whoever created the file may have been killed before its name was safe.
   if not @current.is_mirrored { @write_header(copy @current.header.pins) }
@@ -120,8 +132,7 @@ fn Writer.write_header(edit self, pins: Pins) {
 // no later sync saves it. It's neither acknowledged nor pinned, so nothing is lost if this write is
 // cut short.
 fn Writer.rewrite_newest(self) {
-  proved require @is_settled()
-    and not ring.is_pinned(:event(@state.position.newest), @state.pins, @state.openings)
+  proved require @is_settled() and not is_newest_pinned(@state)
   claim before Writer.write_slot(_, target, record) {
     @state.slots.get(target) == :event(@state.position.newest)
       and last read_slot(_, source) returned found
@@ -220,4 +231,12 @@ fn Writer.write(self, offset: Int, bytes: [u8]) {
 
 spec fn has_synced_every_write() -> Bool {
   io.File.write_at never failed and after io.File.write_at returned _ { io.File.sync returned _ }
+}
+
+// Whether the last slot to be written got the end marker that confirms this event.
+spec fn has_ended_with_marker(newest: Number) -> Bool {
+  last Writer.write_slot(_, target, record) returned _
+    and record is :end(position)
+    and position.newest == newest
+    and position.spare == target
 }
