@@ -1,11 +1,11 @@
-// Works out how the signals and points stood at an event, for `state` and for incidents. It uses no
-// ports.
+// Works out how the signals and points stood at an event, for `state` and for incidents, and what
+// an incident warns of. It uses no ports.
 import ./events { Entry }
 import ./filters { Filter }
 import ./history { History }
 import ./openings
 import ./pins { Pin, PinName, Stretch }
-import ./ring { Ring }
+import ./ring { Damage, Ring }
 import ./slots { Number }
 
 pub type Refusal = no_match | next_is_missing(Number) | after_until(Number)
@@ -99,11 +99,7 @@ pub fn state_of(state: Ring, entries: [Entry], filter: Filter) -> List<Entry> fa
   }
 
   last = entries.last_where(entry => filter.matches(entry))?.number else fail :no_match
-
-  // The next event might have matched too, had it been here.
-  if last < state.position.newest and filter.to != last and not state.slots.has(:event(last + 1)) {
-    fail :next_is_missing(last)
-  }
+  if is_next_gone(state, filter, last) { fail :next_is_missing(last) }
 
   latest = Set.of(History.of(entries).latest(known_from(state, last), last + 1))
   prove if has_no_repeats(entries) {
@@ -144,27 +140,56 @@ pub fn incident(state: Ring, entries: [Entry], name: PinName, filter: Filter) ->
   Pin { name, stretch, opening: openings.summary(from, History.of(entries).latest(from, first)) }
 }
 
-pub table Shortfall | message: Str {
-  gone              | "later events are gone"
-  to_come           | "events still to come aren't pinned"
+// Why an incident may keep less than was asked.
+pub type Warning =
+  | earlier_gone(first: Number)
+  | builds_on_broken(PinName)
+  | later_gone(last: Number)
+  | still_to_come(last: Number)
+  | damaged(Damage)
+
+pub Warning is Shown {
+  fn text(self) -> Text {
+    match self {
+      :earlier_gone(first) =>
+        "earlier events are gone, so the state before event {first} isn't known"
+      :builds_on_broken(name) =>
+        "{name} has lost an opening event, so some equipment may be left out"
+      :later_gone(last) => "later events are gone, so the stretch ends at event {last}"
+      :still_to_come(last) =>
+        "events still to come aren't pinned, so the stretch ends at event {last}"
+      :damaged(damage) => "{damage}"
+    }
+  }
 }
 
-// Why the stretch that the filter finds may end sooner than was asked. `entries` is as for
-// `state_of`.
-pub fn shortfall(state: Ring, entries: [Entry], filter: Filter) -> Shortfall? {
-  last = try entries.last_where(entry => filter.matches(entry))
-  if filter.to == last.number { return none }
-  if last.number < state.position.newest {
-    return if state.slots.has(:event(last.number + 1)) { none } else { :gone }
+// Returns the warnings for an incident on the stretch that the filter found, in the order that
+// they're given. `entries` is as for `state_of`.
+pub fn warnings(state: Ring, entries: [Entry], filter: Filter, stretch: Stretch) -> List<Warning> {
+  Stretch { first, last } = stretch
+  var found = List<Warning>()
+  if first > 1 and not state.slots.has(:event(first - 1)) { found.push(:earlier_gone(first)) }
+  for broken in broken_behind(state, first) { found.push(:builds_on_broken(broken.name)) }
+  if is_next_gone(state, filter, last) { found.push(:later_gone(last)) }
+  if last == state.position.newest
+      and entries.last_where(entry => filter.matches(entry)) is some(newest)
+      and reaches_beyond(filter, newest) {
+    found.push(:still_to_come(last))
   }
 
-  asks_for_more = if filter.until is none {
-    filter.to is not none
-  } else {
-    filter.until != last.time()
-  }
+  if state.damage() is some(damage) { found.push(:damaged(damage)) }
+  found
+}
 
-  if asks_for_more { :to_come } else { none }
+// Whether the event after the last that matches is overwritten or lost, and might have matched too.
+fn is_next_gone(state: Ring, filter: Filter, last: Number) -> Bool {
+  last < state.position.newest and filter.to != last and not state.slots.has(:event(last + 1))
+}
+
+// Whether the filter has an end, and each end that it has lies beyond this event, which it matches.
+fn reaches_beyond(filter: Filter, entry: Entry) -> Bool {
+  if filter.to == entry.number { return false }
+  if filter.until is none { filter.to is not none } else { filter.until != entry.time() }
 }
 
 // Returns those of the entries that the pin keeps, but for opening events that can't be vouched
@@ -193,7 +218,7 @@ fn known_from(state: Ring, number: Number) -> Number {
 }
 
 // The incidents that a look back from this event would count, had they not lost an opening event.
-pub fn broken_behind(state: Ring, number: Number) -> List<Pin> {
+fn broken_behind(state: Ring, number: Number) -> List<Pin> {
   start = run_start(state, number)
   state.pins.all.filter(
     pin => start <= pin.stretch.first <= number and state.openings.broken.has(pin.name)

@@ -190,23 +190,9 @@ fn print_state(path: Path, options: StateOptions) {
 fn make_incident(path: Path, name: PinName, options: IncidentOptions) {
   IncidentOptions { from, to, since, until } = options
   filter = Filter { from, to, since: since?.moment(), until: until?.moment() }
-  (pin, state, shortfall) = store.incident(path, name, filter)
+  (pin, state, entries) = store.incident(path, name, filter)
   Console.print("pin {pin}")
-
-  first = pin.stretch.first
-  if first > 1 and not state.slots.has(:event(first - 1)) {
-    warn("earlier events are gone, so the state before event {first} isn't known")
-  }
-
-  for broken in inquiry.broken_behind(state, first) {
-    warn("{broken.name} has lost an opening event, so some equipment may be left out")
-  }
-
-  if shortfall is some(reason) {
-    warn("{reason.message}, so the stretch ends at event {pin.stretch.last}")
-  }
-
-  fail_if_damaged(state) catch damage { warn("{damage}") }
+  for warning in inquiry.warnings(state, entries, filter, pin.stretch) { warn("{warning}") }
 }
 
 fn print_entries(entries: [Entry]) {
@@ -237,33 +223,15 @@ fn print_pins(held: Pins) {
 // What was printed is only what could be salvaged.
 data Incomplete { reason: store.Unusable }
 
-data Damage { slots: Int, lost: List<Stretch>, broken: List<PinName> }
-
-Damage is Shown {
-  fn text(self) -> Text {
-    losses = @lost.map(stretch => "{stretch}")
-      + @broken.map(name => "at least one opening event of {name}")
-    lost = if losses.is_empty() { "none known" } else { losses.join(", ") }
-    "the ring is damaged. Unreadable slots: {@slots}. Lost events: {lost}"
-  }
-}
-
 fn fail_if_damaged(state: Ring) {
-  damage = Damage {
-    slots: state.slots.count(slot => slot is :damaged),
-    lost: state.lost(),
-    broken: state.openings.broken,
-  }
-
-  if damage.slots > 0 or not damage.lost.is_empty() or not damage.broken.is_empty() { fail damage }
+  if state.damage() is some(damage) { fail damage }
 }
 
 // In a damaged ring a refusal is still reported, but the damage decides the exit code.
 fn let_damage_outrank(state: Ring, refusal: Str) {
-  fail_if_damaged(state) catch damage {
-    warn(refusal)
-    fail damage
-  }
+  damage = state.damage() else return
+  warn(refusal)
+  fail damage
 }
 
 fn warn(message: Str) { Log.line("ringlog: {system.unquoted_line(message)}") }
@@ -284,7 +252,7 @@ fn main() -> u8 {
       feed.BadLine(line) => report(exit_failed, "line {line.number}: {line.problem.message}")
       cli.Error(error) => cli.report(error)
       io.Error(error) => report(exit_failed, error.unquoted())
-      Damage(damage) => report(exit_damaged, "{damage}")
+      ring.Damage(damage) => report(exit_damaged, "{damage}")
       store.Unusable(reason) => report(exit_damaged, "the file can't be used: {reason}")
       Incomplete(output) =>
         report(exit_damaged, "the file can't be used: {output.reason}. Events may be missing")

@@ -7,7 +7,7 @@
 import splitmix
 import ./history { History }
 import ./openings { Openings }
-import ./pins { Pins, Stretch }
+import ./pins { PinName, Pins, Stretch }
 import ./slots { Number, Position, Record, SlotIndex, max_number }
 
 pub type Slot = spare | blank | damaged | event(Number)
@@ -463,6 +463,30 @@ pub fn Ring.lost(self) -> List<Stretch> {
   }
 
   missing_from(@slots, expected)
+}
+
+// `broken` has the incidents that have lost an opening event.
+pub data Damage { slots: Int, lost: List<Stretch>, broken: List<PinName> }
+
+pub Damage is Shown {
+  fn text(self) -> Text {
+    losses = @lost.map(stretch => "{stretch}")
+      + @broken.map(name => "at least one opening event of {name}")
+    lost = if losses.is_empty() { "none known" } else { losses.join(", ") }
+    "the ring is damaged. Unreadable slots: {@slots}. Lost events: {lost}"
+  }
+}
+
+// Returns none if there's no damage to report.
+pub fn Ring.damage(self) -> Damage? {
+  damage = Damage {
+    slots: @slots.count(slot => slot is :damaged),
+    lost: @lost(),
+    broken: @openings.broken,
+  }
+
+  if damage.slots == 0 and damage.lost.is_empty() and damage.broken.is_empty() { return none }
+  damage
 }
 
 // Returns the parts of the stretches that no slot holds, in order and with none repeated.

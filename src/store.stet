@@ -213,8 +213,8 @@ pub fn pin(path: Path, new_pin: Pin) {
 }
 
 // Pins the stretch that the filter finds, with its opening events. Returns the incident once it's
-// on the disk, the ring as it was found, and why the stretch may be short.
-pub fn incident(path: Path, name: PinName, filter: Filter) -> (Pin, Ring, inquiry.Shortfall?) {
+// on the disk, the ring as it was found, and its events as far as the filter's `to`.
+pub fn incident(path: Path, name: PinName, filter: Filter) -> (Pin, Ring, List<Entry>) {
   claim if succeeds { has_synced_every_write() }
 
   // It saves the incident unless it's there already, and no header that it writes drops or changes
@@ -248,8 +248,7 @@ pub fn incident(path: Path, name: PinName, filter: Filter) -> (Pin, Ring, inquir
   var pins = copy writer.state.pins
   pins.add(new_pin)
   if pins != writer.state.pins { writer.write_header(pins) }
-  shortfall = inquiry.shortfall(writer.state, entries, filter)
-  (new_pin, take writer.state, shortfall)
+  (new_pin, take writer.state, entries)
 }
 
 // It doesn't look at the pin's events, so it works even if some are lost.
