@@ -41,8 +41,8 @@ pub fn places(all: [Pin]) -> Int { all.size + all.count(pin => pin.opening is no
 
 pub type PinRefusal =
   | name_taken(Pin)
-  | too_many
-  | no_room
+  | full_of_plain_pins       // every place has a pin, and none is an incident
+  | full_counting_incidents  // there are fewer pins than places, but an incident takes two
   | unknown(PinName)
   | would_lose_opening(PinName)
 
@@ -50,8 +50,9 @@ pub PinRefusal is Shown {
   fn text(self) -> Text {
     match self {
       :name_taken(pin) => "there's already a pin named {pin.name}, on {pin.stretch}"
-      :too_many => "there are already {max_pins} pins, which is all that a ring has room for"
-      :no_room =>
+      :full_of_plain_pins =>
+        "there are already {max_pins} pins, which is all that a ring has room for"
+      :full_counting_incidents =>
         "there's no room: a ring has {max_pins} places for pins, and an incident takes two"
       :unknown(name) => "there's no pin named {name}"
       :would_lose_opening(name) =>
@@ -70,8 +71,8 @@ pub Pins is Equal
 
 pub fn Pins.new() -> Pins { Pins {} }
 
-// This leaves out opening events, which only the ring knows.
-pub fn Pins.protects(self, number: Int) -> Bool {
+// Opening events are pinned too, but only the ring knows them: see `Ring.protects`.
+pub fn Pins.has_in_a_stretch(self, number: Int) -> Bool {
   claim result == any pin in @all { pin.stretch.first <= number <= pin.stretch.last }
 
   @all.any(pin => pin.stretch.has(number))
@@ -100,8 +101,8 @@ pub fn Pins.add(edit self, pin: Pin) fails PinRefusal {
     fail :name_taken(other)
   }
 
-  if @all.size == max_pins { fail :too_many }
-  if places(@all) + places([pin]) > max_pins { fail :no_room }
+  if @all.size == max_pins { fail :full_of_plain_pins }
+  if places(@all) + places([pin]) > max_pins { fail :full_counting_incidents }
   @all.push(pin)
 }
 

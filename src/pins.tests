@@ -2,16 +2,18 @@ fn pin(name: PinName, first: Number, last: Number) -> Pin {
   Pin { name, stretch: Stretch { first, last } }
 }
 
-fn protected(pins: Pins) -> List<Int> { [1, 2, 3, 4, 5, 6, 7].filter(n => pins.protects(n)) }
+fn in_stretches(pins: Pins) -> List<Int> {
+  [1, 2, 3, 4, 5, 6, 7].filter(n => pins.has_in_a_stretch(n))
+}
 
 test "an event stays protected until its last pin is released" {
   var pins = Pins()
   pins.add(pin("a", 2, 4))
   pins.add(pin("b", 4, 6))
-  expect protected(pins) == [2, 3, 4, 5, 6]
+  expect in_stretches(pins) == [2, 3, 4, 5, 6]
 
   pins.release("a")
-  expect protected(pins) == [4, 5, 6]
+  expect in_stretches(pins) == [4, 5, 6]
   expect pins.release("a") fails :unknown("a")
   expect pins.named("a") fails :unknown("a")
   expect pins.named("b") == pin("b", 4, 6)
@@ -29,7 +31,7 @@ test "a full set of pins takes a repeat, and a new pin only after a release" {
   var pins = Pins()
   for n in 1..=100 { pins.add(pin("p{n}", n, n)) }
   pins.add(pin("p1", 1, 1))
-  expect pins.add(pin("more", 1, 1)) fails :too_many
+  expect pins.add(pin("more", 1, 1)) fails :full_of_plain_pins
 
   pins.release("p7")
   expect pins.add(pin("more", 1, 1)) succeeds
@@ -42,13 +44,13 @@ fn incident(name: PinName) -> Pin {
 test "an incident takes two places, and can't share a name with a plain pin" {
   var pins = Pins()
   for n in 1..=99 { pins.add(pin("p{n}", n, n)) }
-  expect pins.add(incident("a")) fails :no_room
+  expect pins.add(incident("a")) fails :full_counting_incidents
 
   pins.release("p7")
   expect pins.add(incident("p1")) fails :name_taken(_)
   pins.add(incident("a"))
   expect pins.add(pin("a", 1, 1)) fails :name_taken(_)
-  expect pins.add(pin("more", 1, 1)) fails :no_room
+  expect pins.add(pin("more", 1, 1)) fails :full_counting_incidents
 }
 
 test "a rename needs no free place" {

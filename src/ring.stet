@@ -116,7 +116,7 @@ pub type Ring {
   // The queue has each event that isn't pinned once, oldest first, and none that's pinned.
   claim has_only_reusable(@queue.into_list(), @slots, @pins, @openings)
   claim has_no_repeats(@queue.into_list())
-  claim is_in_turn(@queue.into_list(), @slots)
+  claim is_in_reuse_order(@queue.into_list(), @slots)
   claim has_all_reusable(@queue.into_list(), @slots, @pins, @openings)
 
   // It has every damaged slot too, unless a pinned event is lost, and then it has none.
@@ -145,12 +145,12 @@ spec fn has_no_repeats(queue: [SlotIndex]) -> Bool {
   }
 }
 
-spec fn is_in_turn(queue: [SlotIndex], slots: [Slot]) -> Bool {
+spec fn is_in_reuse_order(queue: [SlotIndex], slots: [Slot]) -> Bool {
   every i in 0..queue.size {
     every j in 0..i {
       queue[i] < slots.size
         and queue[j] < slots.size
-        and turn(slots[queue[j]]) <= turn(slots[queue[i]])
+        and reuse_rank(slots[queue[j]]) <= reuse_rank(slots[queue[i]])
     }
   }
 }
@@ -233,7 +233,7 @@ pub fn recover(take survey: Survey, pins: Pins, take history: History) -> (Ring,
 
   var position = survey.latest, slots = take survey.slots
   found = slots.get(position.spare) else fail Inconsistent {}
-  if found is :event(number) and (number == position.newest or pins.protects(number)) {
+  if found is :event(number) and (number == position.newest or pins.has_in_a_stretch(number)) {
     fail Inconsistent {}
   }
 
@@ -258,7 +258,7 @@ pub fn recover(take survey: Survey, pins: Pins, take history: History) -> (Ring,
   }
 
   // An event is only pinned once it's on the disk, though its marker may have failed to get there.
-  if ending == :unconfirmed and pins.protects(position.newest) { ending = :torn }
+  if ending == :unconfirmed and pins.has_in_a_stretch(position.newest) { ending = :torn }
 
   if found is :event(given_up) { history.remove(given_up) }
   openings = Openings(history, pins)
@@ -277,13 +277,13 @@ fn fingerprint_of(slots: [Slot], openings: Openings) -> u64 {
 
 fn slot_hash(index: Size, slot: Slot) -> u64 {
   if slot is :spare | :blank { return 0 }
-  splitmix.mix(splitmix.mix(u64(index + 1)) ^ u64(turn(slot)))
+  splitmix.mix(splitmix.mix(u64(index + 1)) ^ u64(reuse_rank(slot)))
 }
 
 fn reuse_order(slots: [Slot], pins: Pins, openings: Openings) -> List<SlotIndex> {
   claim has_only_reusable(result, slots, pins, openings)
     and has_all_reusable(result, slots, pins, openings)
-  claim has_no_repeats(result) and is_in_turn(result, slots)
+  claim has_no_repeats(result) and is_in_reuse_order(result, slots)
   claim if lacks_pinned(slots, pins, openings) {
     has_no_damaged(result, slots)
   } else {
@@ -308,13 +308,13 @@ fn reuse_order(slots: [Slot], pins: Pins, openings: Openings) -> List<SlotIndex>
       :spare => false
       :blank => true
       :damaged => not keeps_damaged
-      :event(number) => not pins.protects(number) and not openings.all.has(number)
+      :event(number) => not pins.has_in_a_stretch(number) and not openings.all.has(number)
     }
 
     if is_reusable { order.push(SlotIndex(index)) }
   }
 
-  order.sort_by_int(index => turn(slots[index]))
+  order.sort_by_int(index => reuse_rank(slots[index]))
   order
 }
 
@@ -324,8 +324,8 @@ fn has_lost_pinned(slots: [Slot], pins: Pins, openings: Openings) -> Bool {
   not openings.broken.is_empty() or not missing_from(slots, pins.stretches()).is_empty()
 }
 
-// Slots with a lower turn are reused first.
-fn turn(slot: Slot) -> Int {
+// Slots with a lower rank are reused first.
+fn reuse_rank(slot: Slot) -> Int {
   match slot {
     :spare | :blank => -1
     :damaged => 0
@@ -374,7 +374,7 @@ pub fn Ring.advance(edit self) -> Slot fails Refusal {
     not (old @slots).has(:damaged)
   }
 
-  // The event that's given up is the only one whose turn passes, and it isn't then taken for lost.
+  // The event that's given up is the only one that counts as overwritten, and isn't taken for lost.
   claim if succeeds {
     @position.overwritten
       == if result is :event(number) and number > old @position.overwritten {
@@ -415,7 +415,7 @@ pub fn Ring.advance(edit self) -> Slot fails Refusal {
 pub fn Ring.protects(self, number: Number) -> Bool {
   claim result == is_pinned(:event(number), @pins, @openings)
 
-  @pins.protects(number) or @openings.all.has(number)
+  @pins.has_in_a_stretch(number) or @openings.all.has(number)
 }
 
 // Returns the numbers of the events that the ring holds, in order.

@@ -18,8 +18,8 @@ import crc
 
 // A slot is a whole disk sector, so that a write which is cut short can't harm a neighbor.
 pub const slot_size = 512
-const header_size = 28
-pub const max_payload = slot_size - header_size
+const payload_offset = 28
+pub const max_payload = slot_size - payload_offset
 
 const blank_kind = 1
 const event_kind = 2
@@ -54,7 +54,7 @@ pub fn encode(record: Record, index: SlotIndex) -> [u8; slot_size] {
       bytes.store_le16(4, event_kind)
       bytes.store_le16(6, u16(payload.size))
       store_position(edit bytes, position)
-      bytes[header_size..header_size + payload.size].copy_from(payload)
+      bytes[payload_offset..payload_offset + payload.size].copy_from(payload)
     }
     :end(position) => {
       bytes.store_le16(4, end_kind)
@@ -76,7 +76,7 @@ pub fn decode(bytes: [u8], index: SlotIndex) -> Record? {
   claim if result is some(:event(position, payload)) {
     position.newest == bytes.load_le64(8)
       and payload.size == bytes.load_le16(6)
-      and payload == bytes[header_size..header_size + payload.size]
+      and payload == bytes[payload_offset..payload_offset + payload.size]
   }
 
   if bytes.size != slot_size { return none }
@@ -92,7 +92,7 @@ pub fn decode(bytes: [u8], index: SlotIndex) -> Record? {
 
   match bytes.load_le16(4) {
     slots.blank_kind => :blank(position)
-    slots.event_kind => :event(position, bytes[header_size..header_size + size])
+    slots.event_kind => :event(position, bytes[payload_offset..payload_offset + size])
     slots.end_kind => :end(position)
     else => none
   }
