@@ -8,12 +8,11 @@ import ./filters { Filter }
 import ./inquiry
 import ./pins { Pin, PinName, Pins, Stretch }
 import ./ring { Ring }
+import ./ring_file { scribble_on_slot, slot_at }
 import ./slots { Number, Record, SlotIndex }
 import ./store
 
 with Fs, Disk, FileInfo, FileControl = garbling_disk()
-
-fn slot_at(index: Int) -> Int { 16384 + index * 512 }
 
 // What the store shows, and the bytes behind it.
 data View { events: List<Entry>, lost: List<Stretch>, state: Ring, spare: Int, bytes: List<u8> }
@@ -152,9 +151,7 @@ fn Promises.forget_unrecorded(edit self, view: View) {
 
 fn spoil_a_slot(edit rng: random.Rng, edit promises: Promises, before: View) {
   index = rng.below(before.slot_count())
-  file = io.open_to_write("ring")
-  file.write_at(slot_at(index) + rng.below(500), "damage")
-  file.sync()
+  scribble_on_slot(index, offset: rng.below(500))
   promises.forget_unrecorded(look())
 }
 

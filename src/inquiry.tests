@@ -1,7 +1,11 @@
 // Working an incident, with the real main on a simulated machine.
 import random
-import server/scenarios { CommandResult, read_file_bytes, run_command, write_file }
-import ./main
+import server/scenarios { CommandResult, run_command, write_file }
+import ./ring_file { slot_at }
+import ./tool {
+  damage_report, damaged, output_of, refusal, ring_bytes, ring_is_full, spoil_slot, succeed,
+  with_tool,
+}
 
 // Event 6 has an earlier time than event 5.
 const log: List<Text> = [
@@ -19,15 +23,13 @@ const log: List<Text> = [
   "2027-01-06T09:43:00.000Z signal S12 yellow",
 ]
 
-fn succeed(command: Str) { expect run_command(command).exit_code == 0 }
-
 fn feed(lines: [Text]) {
   expect run_command("feed ring", input: lines.join("\n") + "\n").exit_code == 0
 }
 
 // The scene begins with a ring of 10 that has the log's first 8 events.
 fn with_junction(scene: fn()) {
-  scenarios.run(main.main, autostart: false, () => {
+  with_tool(() => {
     succeed("create ring --events 10")
     feed(log[..8])
     scene()
@@ -39,9 +41,7 @@ fn shows(numbers: [Int]) -> CommandResult {
 }
 
 fn numbers_shown(command: Str) -> List<Int> {
-  result = run_command(command)
-  expect (result.exit_code, result.stderr) == (0, "")
-  result.stdout.lines().filter_map(line => line.cut(' ').0.to_int())
+  output_of(command).lines().filter_map(line => line.cut(' ').0.to_int())
 }
 
 test "read gives the events that meet every option" with scenarios {
@@ -78,23 +78,9 @@ test "read refuses times that are malformed or the wrong way round" with scenari
   with_junction(() => { expect run_command("read ring {options}").exit_code == 2 })
 }
 
-fn refusal(message: Str) -> CommandResult {
-  CommandResult { exit_code: 1, stderr: "ringlog: {message}\n" }
-}
-
-fn ring_bytes() -> List<u8> { read_file_bytes("ring") else panic("there's no ring file") }
-
-fn spoil(number: Int) {
-  var bytes = ring_bytes()
-  at = bytes.find_bytes(log[number - 1]) else panic("the ring doesn't hold that event")
-  bytes[at] ^= 1
-  write_file("ring", bytes)
-}
-
-// The result, with a report of one unreadable slot after it.
-fn damaged(result: CommandResult, lost: Str) -> CommandResult {
-  report = "ringlog: the ring is damaged. Unreadable slots: 1. Lost events: {lost}\n"
-  CommandResult { ..result, exit_code: 3, stderr: result.stderr + report }
+fn spoil_event(number: Int) {
+  at = ring_bytes().find_bytes(log[number - 1]) else panic("the ring doesn't hold that event")
+  spoil_slot((at - slot_at(0)) / 512)
 }
 
 test "read can be limited to a pin, and damage outranks an unknown one" with scenarios {
@@ -105,7 +91,7 @@ test "read can be limited to a pin, and damage outranks an unknown one" with sce
     unknown = refusal("there's no pin named b")
     expect run_command("read ring --pin b") == unknown
 
-    spoil(4)
+    spoil_event(4)
     expect run_command("read ring --pin a") == damaged(shows([3, 5]), lost: "4")
     expect run_command("read ring --pin b") == damaged(unknown, lost: "4")
   })
@@ -154,13 +140,13 @@ test "state doesn't look past an overwritten event, before it or after it" with 
 test "state doesn't look past a lost event, and damage outranks its refusal" with scenarios {
   with_junction(() => {
     whole = ring_bytes()
-    spoil(4)
+    spoil_event(4)
     expect run_command("state ring --to 6") == damaged(shows([5, 6]), lost: "4")
     expect run_command("state ring --to 3") == damaged(shows([2, 3, 1]), lost: "4")
     expect run_command("state ring --to 4") == damaged(unknown_after(3), lost: "4")
 
     write_file("ring", whole)
-    spoil(8)
+    spoil_event(8)
     expect run_command("state ring") == damaged(unknown_after(7), lost: "8")
   })
 }
@@ -247,8 +233,7 @@ test "opening events can fill the ring" with scenarios {
   with_junction(() => {
     feed(List.filled_by(10, i => "signal T{i} red"))
     expect run_command("incident ring a --from 18") == says("pin a 18 opening 9")
-    expect run_command("append ring signal S1 red")
-      == refusal("the ring is full: every event in it is pinned. Release a pin to make room")
+    expect run_command("append ring signal S1 red") == refusal(ring_is_full)
   })
 }
 
@@ -257,7 +242,7 @@ const lost_opening = "at least one opening event of inquiry-7"
 test "no older event is shown for a lost opening event, and the others stay pinned" with scenarios {
   with_junction(() => {
     succeed(inquiry_7)
-    spoil(4)  // Event 2, which is still there, has the same signal at green.
+    spoil_event(4)  // Event 2, which is still there, has the same signal at green.
     lost = "4, {lost_opening}"
     expect run_command("read ring --pin inquiry-7") == damaged(shows([5, 6, 7]), lost)
     expect run_command("state ring --to 6") == damaged(shows([5, 6]), lost)
@@ -277,7 +262,7 @@ test "opening events after a lost one are shown, as long as the log is unbroken"
   with_junction(() => {
     succeed(inquiry_7)
     lap_the_ring()
-    spoil(1)
+    spoil_event(1)
     expect run_command("read ring --pin inquiry-7") == damaged(shows([3, 4, 5, 6, 7]), lost_opening)
     expect run_command("state ring --to 6") == damaged(shows([4, 5, 3, 6]), lost_opening)
   })
@@ -287,9 +272,9 @@ test "neither a repeat nor a new incident passes an older event off as the lost 
     with scenarios {
   with_junction(() => {
     succeed(inquiry_7)
-    spoil(4)
+    spoil_event(4)
     stderr = "ringlog: inquiry-7 has lost an opening event, so some equipment may be left out\n"
-      + damaged(shows([]), "4, {lost_opening}").stderr
+      + damage_report(lost: "4, {lost_opening}")
     gone = "ringlog: earlier events are gone, so the state before event 5 isn't known\n"
     expect run_command(inquiry_7)
       == CommandResult { ..says("pin inquiry-7 5-7 opening 3"), stderr: gone + stderr }
@@ -302,7 +287,7 @@ test "neither a repeat nor a new incident passes an older event off as the lost 
 test "losing an event between the opening events doesn't harm an incident" with scenarios {
   with_junction(() => {
     succeed(inquiry_7)
-    spoil(2)
+    spoil_event(2)
     expect run_command("state ring --to 6") == damaged(shows([4, 5, 3, 1, 6]), lost: "2")
     lap_the_ring()
     expect run_command("read ring --pin inquiry-7") == shows([1, 3, 4, 5, 6, 7])
@@ -317,7 +302,7 @@ test "a renamed incident keeps its opening events, and a loss is reported under 
     lap_the_ring()
     expect run_command("read ring --pin a") == shows([1, 3, 4, 5, 6, 7])
 
-    spoil(1)
+    spoil_event(1)
     succeed("rename ring a b")
     lap_the_ring()
     expect run_command("read ring --pin b")
@@ -326,7 +311,7 @@ test "a renamed incident keeps its opening events, and a loss is reported under 
 }
 
 test "pins take their inquiries' references, and one of two on a stretch is left" with scenarios {
-  scenarios.run(main.main, autostart: false, () => {
+  with_tool(() => {
     succeed("create ring --events 8")
     feed([
       "2027-01-06T09:00:00.000Z points P4 normal",
@@ -382,7 +367,7 @@ test "after damage, an incident only takes over from one with the same opening" 
   with_junction(() => {
     succeed(inquiry_7)
     succeed("incident ring twin --from 5 --to 7")
-    spoil(3)
+    spoil_event(3)
     expect run_command("incident ring later --from 5 --to 7").stdout == "pin later 5-7 opening 1\n"
 
     // Only the twins keep event 1, and only the later one can vouch for event 4.
@@ -410,7 +395,7 @@ test "an unusable file still shows an incident and its stretch" with scenarios {
 
 // A ring of 6, whose fourth event was logged late.
 fn with_late_entry(scene: fn()) {
-  scenarios.run(main.main, autostart: false, () => {
+  with_tool(() => {
     succeed("create ring --events 6")
     feed([
       "2027-01-06T09:00:00.000Z signal S1 red",
@@ -445,7 +430,7 @@ test "state is refused if it would show an event from after --until" with scenar
 
 test "damage outranks the refusal of a state from after --until" with scenarios {
   with_junction(() => {
-    spoil(2)
+    spoil_event(2)
     expect run_command("state ring --until 2027-01-06T09:29:50Z") == damaged(too_late(5), lost: "2")
   })
 }
@@ -502,8 +487,8 @@ test "an incident only warns of events to come if each end that's given is beyon
 
 test "an incident reports damage, which may have cut its opening short" with scenarios {
   with_junction(() => {
-    spoil(5)
-    expect_twice("a --from 7 --to 8", "pin a 7-8 opening 1", damaged(shows([]), lost: "5").stderr)
+    spoil_event(5)
+    expect_twice("a --from 7 --to 8", "pin a 7-8 opening 1", damage_report(lost: "5"))
   })
 }
 
@@ -516,19 +501,14 @@ fn log_at_random(edit rng: random.Rng) -> List<Moment> {
   feed(lines[..3])
   succeed("pin ring early {1 + rng.below(2)} {2 + rng.below(2)}")
   feed(lines[3..])
-  if rng.below(2) == 0 {
-    var bytes = ring_bytes()
-    bytes[bytes.size - 1 - 512 * rng.below(7)] ^= 1
-    write_file("ring", bytes)
-  }
-
+  if rng.below(2) == 0 { spoil_slot(6 - rng.below(7), offset: 511) }
   times
 }
 
 test "whatever the log and the options, an incident gives just the warnings that apply" (seed: u16)
     with scenarios {
   var rng = random.new(seed)
-  scenarios.run(main.main, autostart: false, () => {
+  with_tool(() => {
     times = log_at_random(edit rng)
     everything = run_command("read ring")
     held = everything.stdout.lines().filter_map(line => line.cut(' ').0.to_int())

@@ -4,21 +4,11 @@ import server/scenarios {
   CommandResult, becomes_true, start_command, check_all_or_nothing, check_concurrent, read_file,
   read_file_bytes, run_command, write_file,
 }
-
-fn with_tool(scene: fn()) { scenarios.run(main, autostart: false, scene) }
-
-// Runs a command that has to succeed, and returns what it printed.
-fn output_of(arguments: Str) -> Text {
-  result = run_command(arguments)
-  expect (result.exit_code, result.stderr) == (0, "")
-  result.stdout
+import ./ring_file { slot_at }
+import ./tool {
+  damaged, failure, no_header, output_of, refusal, ring_bytes, ring_is_full, salvaged, spoil_slot,
+  with_tool,
 }
-
-fn failure(exit_code: u8, message: Str) -> CommandResult {
-  CommandResult { exit_code, stderr: "ringlog: {message}\n" }
-}
-
-fn ring_bytes() -> List<u8> { read_file_bytes("ring") else panic("there's no ring file") }
 
 // Each event's name has its number, so a test can tell that it came back with the right text.
 fn append_command(number: Int) -> Text {
@@ -42,7 +32,7 @@ test "a new ring is empty, and has its full size" with scenarios {
   with_tool(() => {
     expect output_of("create ring --events 600") == ""
     expect output_of("status ring") == "capacity 600\nevents 0\nnext 1\npinned 0\n"
-    expect ring_bytes().size == 16384 + 601 * 512
+    expect ring_bytes().size == slot_at(601)
     expect run_command("create other --events 0").exit_code == 2
   })
 }
@@ -50,7 +40,7 @@ test "a new ring is empty, and has its full size" with scenarios {
 test "create never replaces a file that has something in it" with scenarios {
   with_tool(() => {
     write_file("notes", "keep me")
-    expect run_command("create notes --events 3") == failure(2, "notes: it already exists")
+    expect run_command("create notes --events 3") == failure("notes: it already exists")
     expect read_file("notes") == "keep me"
   })
 }
@@ -70,20 +60,13 @@ test "whatever fails, a ring is created whole or not at all" with scenarios {
 
 test "a file that's missing, foreign or cut short is refused" with scenarios {
   with_tool(() => {
-    expect run_command("status ring") == failure(2, "ring: no such file or folder")
+    expect run_command("status ring") == failure("ring: no such file or folder")
     write_file("notes", "hello")
-    expect run_command("status notes") == failure(
-      3,
-      "the file can't be used: it isn't a ring file, or both copies of its header are damaged"
-        + ". Events may be missing",
-    )
+    expect run_command("status notes") == salvaged("", no_header)
 
     _ = output_of("create ring --events 3")
     write_file("ring", ring_bytes()[..18000])
-    expect run_command("status ring") == failure(
-      3,
-      "the file can't be used: it has 18000 bytes, and should have 18432. Events may be missing",
-    )
+    expect run_command("status ring") == salvaged("", "it has 18000 bytes, and should have 18432")
   })
 }
 
@@ -137,7 +120,7 @@ test "an event that isn't well formed is refused, and so is a missing ring" with
     }
 
     expect output_of("read ring") == ""
-    expect run_command("append other signal S1 red") == failure(2, "other: no such file or folder")
+    expect run_command("append other signal S1 red") == failure("other: no such file or folder")
     expect read_file("other") is none
   })
 }
@@ -152,7 +135,7 @@ test "an append that's killed halfway through any write leaves the old events or
 
     // The event goes in the first slot, and then the end marker in the second.
     written = each(1, 4, 12, 30, 60, 512, 513, 516, 530, 560)
-    write_file("ring", concat([after[..16384 + written], before[16384 + written..]]))
+    write_file("ring", concat([after[..slot_at(0) + written], before[slot_at(0) + written..]]))
     newest = if written < 512 { 4 } else { 5 }
     expect output_of("read ring") == lines_for([newest - 2, newest - 1, newest])
 
@@ -190,8 +173,7 @@ test "a ring whose events are all pinned refuses more, until a release" with sce
     _ = output_of("pin ring a 2 3")
     _ = output_of("pin ring b 2 2")
     before = ring_bytes()
-    expect run_command(append_command(4))
-      == failure(1, "the ring is full: every event in it is pinned. Release a pin to make room")
+    expect run_command(append_command(4)) == refusal(ring_is_full)
     expect ring_bytes() == before
 
     _ = output_of("release ring a")
@@ -207,11 +189,11 @@ test "a pin or a release that can't be honored is refused, and changes nothing" 
     _ = output_of("pin ring a 3 4")
     before = ring_bytes()
     expect run_command("pin ring b 1 4")
-      == failure(1, "nothing was pinned, since the ring doesn't hold 1-2")
+      == refusal("nothing was pinned, since the ring doesn't hold 1-2")
     expect run_command("pin ring b 5 6")
-      == failure(1, "nothing was pinned, since the ring doesn't hold 6")
-    expect run_command("pin ring a 3 5") == failure(1, "there's already a pin named a, on 3-4")
-    expect run_command("release ring b") == failure(1, "there's no pin named b")
+      == refusal("nothing was pinned, since the ring doesn't hold 6")
+    expect run_command("pin ring a 3 5") == refusal("there's already a pin named a, on 3-4")
+    expect run_command("release ring b") == refusal("there's no pin named b")
     expect run_command("pin ring b 5 4").exit_code == 2
     expect ring_bytes() == before
   })
@@ -226,7 +208,7 @@ test "a renamed pin keeps its position, goes by its new name and frees the old o
     expect output_of("rename ring a ref-1") == ""
     expect ring_bytes()[slot_at(0)..] == events
     expect output_of("read ring --pin ref-1") == lines_for([1])
-    expect run_command("release ring a") == failure(1, "there's no pin named a")
+    expect run_command("release ring a") == refusal("there's no pin named a")
 
     _ = output_of("pin ring a 3 3")
     expect output_of("status ring").ends_with("pinned 3\npin ref-1 1\npin b 2\npin a 3\n")
@@ -242,9 +224,9 @@ test "a rename that's refused, or is to the same name, changes nothing" with sce
     _ = output_of("pin ring b 1 3")
     before = ring_bytes()
     expect output_of("rename ring a a") == ""
-    expect run_command("rename ring a b") == failure(1, "there's already a pin named b, on 1-3")
+    expect run_command("rename ring a b") == refusal("there's already a pin named b, on 1-3")
     for new_name in ["a", "c", "d"] {
-      expect run_command("rename ring c {new_name}") == failure(1, "there's no pin named c")
+      expect run_command("rename ring c {new_name}") == refusal("there's no pin named c")
     }
 
     for names in ["a", "a ''", "a 'ref 1'", "a {"x".repeat(61)}", "'' c"] {
@@ -285,28 +267,17 @@ test "two commands at once act as if one ran after the other" with scenarios {
   })
 }
 
-fn slot_at(index: Int) -> Int { 16384 + index * 512 }
-
-fn flip_bit(at: Int) {
-  var bytes = ring_bytes()
-  bytes[at] ^= 1
-  write_file("ring", bytes)
-}
-
-fn damaged_read(numbers: [Int], slots: Int, lost: Str) -> CommandResult {
-  message = "the ring is damaged. Unreadable slots: {slots}. Lost events: {lost}"
-  CommandResult { ..failure(3, message), stdout: lines_for(numbers) }
-}
+fn shows(numbers: [Int]) -> CommandResult { CommandResult { stdout: lines_for(numbers) } }
 
 test "a damaged event is left out and named, until its turn has passed" with scenarios {
   with_tool(() => {
     create_ring(3, events: 3)
-    flip_bit(slot_at(1) + 40)
-    expect run_command("read ring") == damaged_read([1, 3], slots: 1, lost: "2")
+    spoil_slot(1)
+    expect run_command("read ring") == damaged(shows([1, 3]), lost: "2")
     expect run_command("status ring").exit_code == 3
 
     append_events(4, 4)  // The damaged slot is reused before any whole event is given up.
-    expect run_command("read ring") == damaged_read([1, 3, 4], slots: 0, lost: "2")
+    expect run_command("read ring") == damaged(shows([1, 3, 4]), lost: "2", slots: 0)
     append_events(5, 6)
     expect output_of("read ring") == lines_for([4, 5, 6])
   })
@@ -315,8 +286,8 @@ test "a damaged event is left out and named, until its turn has passed" with sce
 test "damage to the newest event isn't taken for an interrupted write" with scenarios {
   with_tool(() => {
     create_ring(3, events: 5)
-    flip_bit(slot_at(0) + 40)
-    expect run_command("read ring") == damaged_read([3, 4], slots: 1, lost: "5")
+    spoil_slot(0)
+    expect run_command("read ring") == damaged(shows([3, 4]), lost: "5")
     append_events(6, 6)
   })
 }
@@ -330,7 +301,7 @@ test "a bad block that takes the newest events and the marker doesn't free their
     write_file("ring", bytes)
 
     // 3 and 4 had been overwritten, but only 8 and 9 recorded that.
-    expect run_command("read ring") == damaged_read([5, 6, 7], slots: 2, lost: "3-4, 8-9")
+    expect run_command("read ring") == damaged(shows([5, 6, 7]), lost: "3-4, 8-9", slots: 2)
     append_events(10, 10)
   })
 }
@@ -340,15 +311,15 @@ test "a bad block that takes the newest events and the marker doesn't free their
 test "among pins, a number is only given out again if its event and the marker are both lost"
     with scenarios {
   (spoiled, expected, next) = each<(List<Int>, CommandResult, Int)>(
-    ([3], damaged_read([1, 2, 3], slots: 1, lost: "50"), 51),
-    ([4], CommandResult { stdout: lines_for([1, 2, 3, 50]) }, 51),
-    ([3, 4], damaged_read([1, 2, 3], slots: 1, lost: "4"), 5),
+    ([3], damaged(shows([1, 2, 3]), lost: "50"), 51),
+    ([4], shows([1, 2, 3, 50]), 51),
+    ([3, 4], damaged(shows([1, 2, 3]), lost: "4"), 5),
   )
   with_tool(() => {
     create_ring(4, events: 4)
     _ = output_of("pin ring a 1 3")
     expect run_command("feed ring", input: input_for(5, 50)).stdout == numbers_from(5, 50)
-    for index in spoiled { flip_bit(slot_at(index) + 40) }
+    for index in spoiled { spoil_slot(index) }
     expect run_command("read ring") == expected
     append_events(next, next)
   })
@@ -364,7 +335,7 @@ test "a number is given out again if the block with the newest events goes bad t
       var bytes = ring_bytes()
       bytes[slot_at(1)..slot_at(4)].fill(0)
       write_file("ring", bytes)
-      expect run_command("read ring") == damaged_read([5, 6, 7], slots: 2, lost: "3-4, 8-9")
+      expect run_command("read ring") == damaged(shows([5, 6, 7]), lost: "3-4, 8-9", slots: 2)
       append_events(10, 10)
     }
   })
@@ -376,11 +347,11 @@ test "a released event that has outlived its turn is reported as damage, but not
     create_ring(3, events: 3)
     _ = output_of("pin ring a 1 1")
     append_events(4, 6)
-    flip_bit(slot_at(0) + 40)
-    expect run_command("read ring") == damaged_read([5, 6], slots: 1, lost: "1")
+    spoil_slot(0)
+    expect run_command("read ring") == damaged(shows([5, 6]), lost: "1")
 
     _ = output_of("release ring a")
-    expect run_command("read ring") == damaged_read([5, 6], slots: 1, lost: "none known")
+    expect run_command("read ring") == damaged(shows([5, 6]), lost: "none known")
   })
 }
 
@@ -389,11 +360,11 @@ test "if the marker is lost with the newest event, its pin keeps its number but 
   with_tool(() => {
     create_ring(3, events: 3)
     _ = output_of("pin ring a 3 3")
-    flip_bit(slot_at(2) + 40)
-    flip_bit(slot_at(3) + 40)
+    spoil_slot(2)
+    spoil_slot(3)
     markers_remains = copy ring_bytes()[slot_at(3)..]
     append_events(4, 4)
-    expect run_command("read ring") == damaged_read([2, 4], slots: 1, lost: "3")
+    expect run_command("read ring") == damaged(shows([2, 4]), lost: "3")
     expect ring_bytes()[slot_at(3)..] == markers_remains
   })
 }
@@ -402,11 +373,11 @@ test "what's left of a damaged pinned event is kept until the release" with scen
   with_tool(() => {
     create_ring(3, events: 3)
     _ = output_of("pin ring a 1 2")
-    flip_bit(slot_at(1) + 40)
+    spoil_slot(1)
     remains = copy ring_bytes()[slot_at(1)..slot_at(2)]
     append_events(4, 9)
     expect ring_bytes()[slot_at(1)..slot_at(2)] == remains
-    expect run_command("read ring") == damaged_read([1, 9], slots: 1, lost: "2")
+    expect run_command("read ring") == damaged(shows([1, 9]), lost: "2")
 
     _ = output_of("release ring a")
     append_events(10, 10)
@@ -418,21 +389,28 @@ test "a pin can be renamed after one of its events is lost" with scenarios {
   with_tool(() => {
     create_ring(3, events: 3)
     _ = output_of("pin ring a 1 2")
-    flip_bit(slot_at(1) + 40)
+    spoil_slot(1)
     events = copy ring_bytes()[slot_at(0)..]
     expect output_of("rename ring a b") == ""
     expect ring_bytes()[slot_at(0)..] == events
-    expect run_command("read ring --pin b") == damaged_read([1], slots: 1, lost: "2")
+    expect run_command("read ring --pin b") == damaged(shows([1]), lost: "2")
   })
+}
+
+// 0 is the first copy, and 1 the second.
+fn spoil_header(side: Int) {
+  var bytes = ring_bytes()
+  bytes[side * 8192 + 30] ^= 1
+  write_file("ring", bytes)
 }
 
 test "a pin survives damage to either header, which the next write mends" with scenarios {
   with_tool(() => {
     create_pinned_ring()
-    (first, second) = each((30, 8192 + 30), (8192 + 30, 30))
-    flip_bit(first)
+    (first, second) = each((0, 1), (1, 0))
+    spoil_header(first)
     append_events(3, 3)
-    flip_bit(second)
+    spoil_header(second)
     append_events(4, 5)
     expect output_of("read ring") == lines_for([2, 5])
   })
@@ -441,8 +419,8 @@ test "a pin survives damage to either header, which the next write mends" with s
 test "with both headers damaged, nothing is written, since the pins are unknown" with scenarios {
   with_tool(() => {
     create_pinned_ring()
-    flip_bit(30)
-    flip_bit(8192 + 30)
+    spoil_header(0)
+    spoil_header(1)
     before = ring_bytes()
     expect run_command(append_command(3)).exit_code == 3 and ring_bytes() == before
   })
@@ -462,7 +440,7 @@ test "feed logs each line, over several turns and laps" with scenarios {
     expect run_command("feed ring", input: "\n" + input_for(1, 70).replace("\n", "\r\n"))
       == CommandResult { stdout: numbers_from(1, 70) }
     expect output_of("read ring") == lines_for([68, 69, 70])
-    expect run_command("feed other") == failure(2, "other: no such file or folder")
+    expect run_command("feed other") == failure("other: no such file or folder")
   })
 }
 
@@ -475,7 +453,7 @@ test "feed stops at a bad line, and logs the ones before it" with scenarios {
   with_tool(() => {
     create_ring(3, events: 0)
     expect run_command("feed ring", input: input_for(1, 2) + bad)
-      == CommandResult { ..failure(2, "line 3: {message}"), stdout: "1\n2\n" }
+      == CommandResult { ..failure("line 3: {message}"), stdout: "1\n2\n" }
     expect output_of("read ring") == lines_for([1, 2])
   })
 }
@@ -561,7 +539,7 @@ test "a feed keeps to the pins of a ring that's put in the place of its own" wit
     write_file("ring", standby)
     process.type_text(input_for(6, 6))
     expect becomes_true(1s, () => process.stdout() == "6\n")
-    expect run_command("read ring") == CommandResult { stdout: lines_for([4, 5, 6]) }
+    expect run_command("read ring") == shows([4, 5, 6])
   })
 }
 

@@ -8,15 +8,14 @@ import tasks
 import ./filters { Filter }
 import ./inquiry
 import ./pins { Pin, PinName, Stretch }
-import ./slots { Number, Payload, SlotIndex, slot_size }
-import ./store { Appender }
 import ./ring
+import ./ring_file { slot_at, with_slot_spoiled }
+import ./slots { Number, Payload, SlotIndex }
+import ./store { Appender }
 
 with Fs, Disk, FileInfo, FileControl = FakeDisk.new()
 
 type Change = nothing | append | pin | incident | rename | release | damage | rearrange | restore
-
-fn slot_at(index: Int) -> Int { 16384 + index * slot_size }
 
 // Either writes over the file, or puts a new one in its place.
 fn put_in_place(edit rng: random.Rng, bytes: [u8]) {
@@ -40,7 +39,7 @@ fn with_slots_swapped(bytes: [u8], a: SlotIndex, b: SlotIndex) -> List<u8> {
 
 fn change_the_file(edit rng: random.Rng, earlier: [List<u8>], edit is_rearranged: Bool) {
   (state, events) = store.read("ring", _ => true)
-  var bytes = io.read("ring")
+  bytes = io.read("ring")
   (a, b) = (rng.below(state.slots.size), rng.below(state.slots.size))
   name = PinName("pin{rng.below(2)}")
   match Change.all[rng.below(Change.all.size)] {
@@ -55,10 +54,7 @@ fn change_the_file(edit rng: random.Rng, earlier: [List<u8>], edit is_rearranged
     }
     :rename => store.rename("ring", name, "pin{rng.below(2)}")
     :release => store.release("ring", name)
-    :damage => {
-      bytes[slot_at(a) + 40] ^= 1
-      put_in_place(edit rng, bytes)
-    }
+    :damage => put_in_place(edit rng, with_slot_spoiled(bytes, a))
     :rearrange => if state.slots[a] is :event(_) and state.slots[b] is :event(_) {
       if state.slots.all(slot => slot is not :damaged) {
         put_in_place(edit rng, with_slots_swapped(bytes, SlotIndex(a), SlotIndex(b)))

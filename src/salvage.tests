@@ -7,16 +7,16 @@ import server/scenarios { CommandResult, read_file_bytes, run_command, write_fil
 import ./disks { BadSectors }
 import ./main
 import ./pins { Pin, Stretch }
+import ./ring_file { slot_at, with_slot_spoiled }
 import ./slots { Payload, Position, SlotIndex }
 import ./store
+import ./tool { damaged, failure, no_header, salvaged, spoil_slot, unusable, with_tool }
 
-fn with_tool(bad_sectors: List<Int> = [], scene: fn()) {
+fn with_bad_sectors(sectors: List<Int>, scene: fn()) {
   scenarios.run(() => {
-    with Disk = BadSectors { sectors: bad_sectors } { main.main() }
+    with Disk = BadSectors { sectors } { main.main() }
   }, autostart: false, scene)
 }
-
-fn slot_at(index: Int) -> Int { 16384 + index * 512 }
 
 fn padded(hex: Str, text: Str, size: Int) -> List<u8> {
   var bytes = concat([codec.from_hex(hex) else panic("it's hex"), text])
@@ -65,20 +65,11 @@ const line_28 = "28 2027-01-06T09:30:28.002Z points P4 normal\n"
 const line_29 = "29 2027-01-06T09:30:29.007Z signal S14 yellow\n"
 const line_30 = "30 2027-01-06T09:30:30.001Z signal S12 green\n"
 
-const no_header = "it isn't a ring file, or both copies of its header are damaged"
 const disk_error = "ring: the system reported an error"
 const unreadable = "the disk fails to read part of it ({disk_error})"
 
-fn refusal(reason: Str) -> CommandResult {
-  CommandResult { exit_code: 3, stderr: "ringlog: the file can't be used: {reason}\n" }
-}
-
-fn salvaged(stdout: Str, reason: Str) -> CommandResult {
-  CommandResult { ..refusal("{reason}. Events may be missing"), stdout }
-}
-
 test "a ring that an earlier release wrote takes an incident" with scenarios {
-  with_tool(scene: () => {
+  with_tool(() => {
     write_file("ring", junction())
     expect run_command("incident ring a --from 30")
       == CommandResult { stdout: "pin a 30 opening 2\n" }
@@ -87,34 +78,33 @@ test "a ring that an earlier release wrote takes an incident" with scenarios {
 }
 
 test "with both headers lost, read shows the whole events and not a spoiled one" with scenarios {
-  with_tool(scene: () => {
-    var bytes = junction()
+  with_tool(() => {
+    var bytes = with_slot_spoiled(junction(), 3)
     bytes[..16384].fill('x')
-    bytes[slot_at(3) + 55] ^= 1
     write_file("ring", bytes)
     expect run_command("read ring") == salvaged(pinned_lines + line_29 + line_30, no_header)
     expect run_command("read ring --from 2 --to 3") == salvaged(pinned_lines, no_header)
     expect run_command("status ring") == salvaged("", no_header)
-    expect run_command("append ring signal S12 red") == refusal(no_header)
+    expect run_command("append ring signal S12 red") == unusable(no_header)
     expect read_file_bytes("ring") == bytes
   })
 }
 
 test "a file that's cut off shows the events before the cut, and its pins" with scenarios {
-  with_tool(scene: () => {
+  with_tool(() => {
     var bytes = copy junction()[..18984]
     bytes[..8192].fill('x')
     write_file("ring", bytes)
     reason = "it has 18984 bytes, and should have 19456"
     expect run_command("read ring") == salvaged(pinned_lines + line_28 + line_29, reason)
-    expect run_command("release ring inquiry-7") == refusal(reason)
+    expect run_command("release ring inquiry-7") == unusable(reason)
     expect run_command("status ring") == salvaged("pin inquiry-7 2-3\n", reason)
     expect read_file_bytes("ring") == bytes
   })
 }
 
 test "read's options still apply, and a pin gives nothing without a header" with scenarios {
-  with_tool(scene: () => {
+  with_tool(() => {
     var bytes = junction() + [0]
     write_file("ring", bytes)
     reason = "it has 19457 bytes, and should have 19456"
@@ -131,7 +121,7 @@ test "read's options still apply, and a pin gives nothing without a header" with
 
 // The byte that's cut is only padding, so the checksum still vouches for event 30.
 test "a byte too few or too many hides no event" with scenarios {
-  with_tool(scene: () => {
+  with_tool(() => {
     size = each(19455, 19457)
     write_file("ring", (junction() + [0])[..size])
     reason = "it has {size} bytes, and should have 19456"
@@ -140,7 +130,7 @@ test "a byte too few or too many hides no event" with scenarios {
 }
 
 test "a slot that contradicts the rest is ordinary damage once it's spoiled" with scenarios {
-  with_tool(scene: () => {
+  with_tool(() => {
     var bytes = junction()
     forged = slots.encode(:blank(Position { newest: 31, overwritten: 0, spare: 6 }), 4)
     bytes[slot_at(4)..slot_at(5)].copy_from(forged)
@@ -149,38 +139,33 @@ test "a slot that contradicts the rest is ordinary damage once it's spoiled" wit
     expect run_command("read ring")
       == salvaged(stdout, "its slots and its pins contradict each other")
 
-    bytes[slot_at(4) + 62] ^= 1
-    write_file("ring", bytes)
-    stderr = "ringlog: the ring is damaged. Unreadable slots: 1. Lost events: 29\n"
-    expect run_command("read ring") == CommandResult { exit_code: 3, stdout, stderr }
+    spoil_slot(4)
+    expect run_command("read ring") == damaged(CommandResult { stdout }, lost: "29")
   })
 }
 
 test "a sector that the disk can't read hides only its own event" with scenarios {
-  with_tool(bad_sectors: [slot_at(4) / 512], () => {
+  with_bad_sectors([slot_at(4) / 512], () => {
     write_file("ring", junction())
     expect run_command("read ring") == salvaged(pinned_lines + line_28 + line_30, unreadable)
     expect run_command("status ring") == salvaged("pin inquiry-7 2-3\n", unreadable)
-    expect run_command("append ring signal S12 red")
-      == CommandResult { exit_code: 2, stderr: "ringlog: {disk_error}\n" }
+    expect run_command("append ring signal S12 red") == failure(disk_error)
   })
 }
 
 test "a file that isn't a ring shows nothing, even if its text looks like events" with scenarios {
-  with_tool(scene: () => {
+  with_tool(() => {
     write_file("notes.txt", "1 2027-01-06T09:30:00.000Z signal S12 red\n".repeat(each(0, 1, 1000)))
     expect run_command("read notes.txt") == salvaged("", no_header)
   })
 }
 
 test "a folder or a missing file isn't taken for a damaged ring" with scenarios {
-  with_tool(scene: () => {
+  with_tool(() => {
     write_file("folder/ring", junction())
     command = each("read", "status")
-    expect run_command("{command} folder")
-      == CommandResult { exit_code: 2, stderr: "ringlog: folder: it's a folder\n" }
-    expect run_command("{command} ring")
-      == CommandResult { exit_code: 2, stderr: "ringlog: ring: no such file or folder\n" }
+    expect run_command("{command} folder") == failure("folder: it's a folder")
+    expect run_command("{command} ring") == failure("ring: no such file or folder")
   })
 }
 
@@ -270,7 +255,7 @@ fn check_wreck(edit rng: random.Rng, sample: Sample, wreck: Wreck) {
   ]
   pin_lines: Text = if has_header { "pin a {sample.pinned}\n" } else { "" }
 
-  with_tool(wreck.bad_sectors, () => {
+  with_bad_sectors(wreck.bad_sectors, () => {
     write_file("ring", wreck.bytes)
 
     // A flipped bit may have undone the first harm. The same events have to be shown then too.

@@ -1,5 +1,6 @@
 // These tests put faults in the disk under the store. Each event's payload is made from its number.
 import ./disks { garbling_disk }
+import ./ring_file { scribble_on_slot }
 
 with Fs, Disk, FileInfo, FileControl = garbling_disk()
 
@@ -177,7 +178,7 @@ test "a power cut during a rename can undo an append whose sync failed, and lose
 
 test "an event whose sync failed is saved again, even if a damaged slot comes next" {
   create_with(capacity: 9, events: 17)  // Event 18 goes in the last slot of a block.
-  spoil_slot(8)
+  scribble_on_slot(8)
 
   Disk.failing_changes = [each(1..7)]
   expect append_next() fails io.Error { .. }
@@ -254,15 +255,9 @@ test "a pinned event isn't put at risk when a power cut takes back the end marke
   expect held().has(8)
 }
 
-fn spoil_slot(index: Int) {
-  file = io.open_to_write("ring")
-  file.write_at(slot_offset(index), "damage")
-  file.sync()
-}
-
 test "a power cut as a damaged slot is reused doesn't free the number that it held" {
   create_with(capacity: each(1, 3), events: 5)
-  spoil_slot(0)  // This has event 5.
+  scribble_on_slot(0)  // This has event 5.
 
   Disk.power_loss_after = each(0..8)
   _ = append_next() catch io.Error(_) { 0 }
