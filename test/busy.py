@@ -8,27 +8,24 @@ import subprocess
 import threading
 import time
 
-PROGRAM = os.environ["PROGRAM"]
+from ringlog import PROGRAM, run
+
 EVENTS = int(os.environ.get("EVENTS", 100_000))
 LOOPS = int(os.environ.get("LOOPS", 6))
 LOGGED = int(os.environ.get("LOGGED", 10))
 PATIENCE = 30  # The loops never stop by themselves, so an event that they hold up runs into this.
 
 
-def run(*arguments):
-    return subprocess.run([PROGRAM, *arguments], stdout=subprocess.PIPE, check=True, timeout=PATIENCE).stdout
-
-
-def timed(work, *arguments):
+def timed(work):
     began = time.monotonic()
-    work(*arguments)
+    work()
     return time.monotonic() - began
 
 
 def keep_reading():
     try:
         while not stop.is_set():
-            reads.append(timed(run, "status", "ring"))
+            reads.append(timed(lambda: run("status", "ring", timeout=PATIENCE)))
     except subprocess.SubprocessError as error:
         failures.append(error)
 
@@ -39,16 +36,16 @@ def feed_one():
     assert feed.stdout.readline().strip().isdigit()
 
 
-def longest(work, *arguments):
+def longest(work):
     times = []
     for _ in range(LOGGED):
         time.sleep(random.uniform(0, 0.2))
-        times.append(timed(work, *arguments))
+        times.append(timed(work))
     return max(times)
 
 
 if not os.path.exists("ring"):
-    run("create", "ring", "--events", str(EVENTS))
+    run("create", "ring", "--events", EVENTS, timeout=PATIENCE)
 feed = subprocess.Popen([PROGRAM, "feed", "ring"], stdin=subprocess.PIPE, stdout=subprocess.PIPE, bufsize=0)
 stop, reads, failures = threading.Event(), [], []
 loops = [threading.Thread(target=keep_reading) for _ in range(LOOPS)]
@@ -57,7 +54,7 @@ try:
     for loop in loops:
         loop.start()
     fed = longest(feed_one)
-    appended = longest(run, "append", "ring", "signal", "S1", "green")
+    appended = longest(lambda: run("append", "ring", "signal", "S1", "green", timeout=PATIENCE))
 finally:
     stop.set()
     feed.kill()

@@ -5,12 +5,13 @@ import os
 import subprocess
 import time
 
-PROGRAM = os.environ["PROGRAM"]
+from ringlog import PROGRAM, run
+
 EVENTS = int(os.environ.get("EVENTS", 100_000))
 CROWD = int(os.environ.get("CROWD", 800))
 APPEND = [PROGRAM, "append", "ring", "signal", "S1", "red"]
 
-subprocess.run([PROGRAM, "create", "ring", "--events", str(EVENTS)], check=True)
+run("create", "ring", "--events", EVENTS)
 with open("out", "a") as out:
     began = time.monotonic()
     for _ in range(CROWD):

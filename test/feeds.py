@@ -5,7 +5,8 @@ import os
 import subprocess
 import time
 
-PROGRAM = os.environ["PROGRAM"]
+from ringlog import PROGRAM, run
+
 EVENTS = int(os.environ.get("EVENTS", 300_000))
 BACKLOG = int(os.environ.get("BACKLOG", 10_000))
 FEED = [PROGRAM, "feed", "ring"]
@@ -34,7 +35,7 @@ def time_backlogs(count, limit, meanwhile=lambda: None):
     return time.monotonic() - began
 
 
-subprocess.run([PROGRAM, "create", "ring", "--events", str(EVENTS)], check=True)
+run("create", "ring", "--events", EVENTS)
 with open("in", "w") as file:
     file.write("signal S1 red\n" * BACKLOG)
 

@@ -6,22 +6,23 @@ import random
 import subprocess
 import time
 
-PROGRAM = os.environ["PROGRAM"]
+from ringlog import PROGRAM, run
+
 EVENTS = int(os.environ.get("EVENTS", 6000))
 EQUIPMENT = int(os.environ.get("EQUIPMENT", 3000))
 names = [None]  # by event number
 longest = {}
 
 
-def run(*arguments):
+def timed_run(*arguments):
     began = time.monotonic()
-    output = subprocess.run([PROGRAM, *map(str, arguments)], stdout=subprocess.PIPE, text=True, check=True).stdout
+    output = run(*arguments)
     longest[arguments[0]] = max(longest.get(arguments[0], 0), time.monotonic() - began)
     return output
 
 
 def numbers(*arguments):
-    return [int(line.split()[0]) for line in run(*arguments).splitlines()]
+    return [int(line.split()[0]) for line in timed_run(*arguments).splitlines()]
 
 
 def lap(label):
@@ -38,14 +39,14 @@ def state_after(last):
     return [number for _, number in sorted({names[number]: number for number in range(1, last + 1)}.items())]
 
 
-run("create", "ring", "--events", EVENTS)
+timed_run("create", "ring", "--events", EVENTS)
 firsts = range(EVENTS - 500, EVENTS, 10)
 with subprocess.Popen([PROGRAM, "feed", "ring"], stdin=subprocess.PIPE, stdout=subprocess.PIPE, text=True) as feed:
     lap("first lap")
     for first in firsts:
-        line = run("incident", "ring", "draft", "--from", first, "--to", first + 1)
+        line = timed_run("incident", "ring", "draft", "--from", first, "--to", first + 1)
         assert line == f"pin draft {first}-{first + 1} opening {len(state_after(first - 1))}\n", line
-        assert run("rename", "ring", "draft", f"i{first}") == ""
+        assert timed_run("rename", "ring", "draft", f"i{first}") == ""
     lap("second lap")
 
 assert subprocess.run([PROGRAM, "incident", "ring", "more", "--from", str(2 * EVENTS)]).returncode == 1
@@ -55,5 +56,5 @@ for first in firsts:
     assert numbers("read", "ring", "--pin", f"i{first}") == expected
     assert numbers("state", "ring", "--to", first + 1) == state_after(first + 1)
     kept.update(expected)
-assert f"\npinned {len(kept)}\n" in run("status", "ring")
+assert f"\npinned {len(kept)}\n" in timed_run("status", "ring")
 print(", ".join(f"{label} {seconds:.2f} s" for label, seconds in longest.items()))

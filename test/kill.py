@@ -5,13 +5,9 @@ import random
 import subprocess
 import time
 
-PROGRAM = os.environ["PROGRAM"]
+from ringlog import PROGRAM, run
+
 CAPACITY = 20
-
-
-def run(*arguments, text=""):
-    done = subprocess.run([PROGRAM, *arguments], input=text, stdout=subprocess.PIPE, text=True, check=True)
-    return done.stdout
 
 
 def events(first, count):
@@ -24,7 +20,7 @@ def held():
     return [int(line[0]) for line in lines]
 
 
-run("create", "ring", "--events", str(CAPACITY))
+run("create", "ring", "--events", CAPACITY)
 run("feed", "ring", text=events(1, CAPACITY))
 run("pin", "ring", "inquiry", "7", "9")
 run("incident", "ring", "opened", "--from", "3", "--to", "3")
