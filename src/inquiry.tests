@@ -36,6 +36,32 @@ fn with_junction(scene: fn()) {
   })
 }
 
+// A ring of 6, whose fourth event was logged late.
+fn with_late_entry(scene: fn()) {
+  with_tool(() => {
+    succeed("create ring --events 6")
+    feed([
+      "2027-01-06T09:00:00.000Z signal S1 red",
+      "2027-01-06T09:10:00.000Z points P1 normal",
+      "2027-01-06T10:00:00.000Z signal S1 green",
+      "2027-01-06T09:20:00.000Z points P1 reverse",
+    ])
+    scene()
+  })
+}
+
+const inquiry_7 =
+  "incident ring inquiry-7 --since 2027-01-06T09:30:00Z --until 2027-01-06T09:31:00Z"
+
+fn lap_the_ring() { feed(List.filled(25, Text("signal S12 red"))) }
+
+fn spoil_event(number: Int) {
+  at = ring_bytes().find_bytes(log[number - 1]) else panic("the ring doesn't hold that event")
+  spoil_slot((at - slot_at(0)) / 512)
+}
+
+fn says(line: Str) -> CommandResult { CommandResult { stdout: "{line}\n" } }
+
 fn shows(numbers: [Int]) -> CommandResult {
   CommandResult { stdout: numbers.map(number => "{number} {log[number - 1]}\n").join("") }
 }
@@ -43,6 +69,24 @@ fn shows(numbers: [Int]) -> CommandResult {
 fn numbers_shown(command: Str) -> List<Int> {
   output_of(command).lines().filter_map(line => line.cut(' ').0.to_int())
 }
+
+const no_match = "no event in the ring matches"
+
+fn earlier_gone(first: Int) -> Text {
+  "ringlog: earlier events are gone, so the state before event {first} isn't known\n"
+}
+
+fn later_gone(last: Int) -> Text {
+  "ringlog: later events are gone, so the stretch ends at event {last}\n"
+}
+
+fn still_to_come(last: Int) -> Text {
+  "ringlog: events still to come aren't pinned, so the stretch ends at event {last}\n"
+}
+
+const lost_opening = "at least one opening event of inquiry-7"
+
+// Reading by time, name and pin.
 
 test "read gives the events that meet every option" with scenarios {
   with_junction(() => {
@@ -78,11 +122,6 @@ test "read refuses times that are malformed or the wrong way round" with scenari
   with_junction(() => { expect run_command("read ring {options}").exit_code == 2 })
 }
 
-fn spoil_event(number: Int) {
-  at = ring_bytes().find_bytes(log[number - 1]) else panic("the ring doesn't hold that event")
-  spoil_slot((at - slot_at(0)) / 512)
-}
-
 test "read can be limited to a pin, and damage outranks an unknown one" with scenarios {
   with_junction(() => {
     succeed("pin ring a 3 5")
@@ -97,6 +136,19 @@ test "read can be limited to a pin, and damage outranks an unknown one" with sce
   })
 }
 
+// States.
+
+fn unknown_after(number: Int) -> CommandResult {
+  refusal("the state isn't known, since the event after {number} is overwritten or lost")
+}
+
+fn too_late(number: Int) -> CommandResult {
+  refusal(
+    "the state would show event {number}, whose time is after --until, since the log's times "
+      + "are out of order. Use --to to stop at an event's number"
+  )
+}
+
 test "state stops at the last event that matches, and counts all before it" with scenarios {
   with_junction(() => {
     expect run_command("state ring") == shows([7, 5, 3, 8, 6])
@@ -109,12 +161,6 @@ test "state stops at the last event that matches, and counts all before it" with
     succeed("create empty --events 1")
     expect run_command("state empty") == refusal(no_match)
   })
-}
-
-const no_match = "no event in the ring matches"
-
-fn unknown_after(number: Int) -> CommandResult {
-  refusal("the state isn't known, since the event after {number} is overwritten or lost")
 }
 
 test "state lists signals and then points, each by the bytes of its name" with scenarios {
@@ -151,11 +197,28 @@ test "state doesn't look past a lost event, and damage outranks its refusal" wit
   })
 }
 
-const inquiry_7 =
-  "incident ring inquiry-7 --since 2027-01-06T09:30:00Z --until 2027-01-06T09:31:00Z"
+test "state is refused if it would show an event from after --until" with scenarios {
+  with_late_entry(() => {
+    expect run_command("state ring --until 2027-01-06T09:30:00Z") == too_late(3)
+    expect run_command("state ring --until 2027-01-06T09:59:59.999999Z --to 4") == too_late(3)
+    expect numbers_shown("state ring --until 2027-01-06T10:00:00Z") == [3, 4]
+    expect numbers_shown("state ring --until 2027-01-06T09:30:00Z --to 3") == [1, 2]
+    expect numbers_shown("state ring --to 4") == [3, 4]
 
-fn says(line: Str) -> CommandResult { CommandResult { stdout: "{line}\n" } }
-fn lap_the_ring() { feed(List.filled(25, Text("signal S12 red"))) }
+    // A later time doesn't matter once its event has been replaced.
+    feed(["2027-01-06T09:25:00.000Z signal S1 yellow"])
+    expect numbers_shown("state ring --until 2027-01-06T09:30:00Z") == [5, 4]
+  })
+}
+
+test "damage outranks the refusal of a state from after --until" with scenarios {
+  with_junction(() => {
+    spoil_event(2)
+    expect run_command("state ring --until 2027-01-06T09:29:50Z") == damaged(too_late(5), lost: "2")
+  })
+}
+
+// What an incident keeps.
 
 test "an incident keeps its stretch and the state that it began in" with scenarios {
   with_junction(() => {
@@ -186,17 +249,6 @@ test "an incident takes over another's opening events, and a release frees the r
     succeed("release ring b")
     lap_the_ring()
     expect run_command("read ring --to 8") == shows([])
-  })
-}
-
-test "an incident warns if the event before it is gone, and looks no further" with scenarios {
-  with_junction(() => {
-    expect run_command("incident ring a --to 1") == says("pin a 1 opening 0")
-    feed(log[8..11])
-    stderr = "ringlog: earlier events are gone, so the state before event 3 isn't known\n"
-    expect run_command("incident ring b --from 2 --to 4")
-      == CommandResult { ..says("pin b 3-4 opening 0"), stderr }
-    expect run_command("read ring --pin b") == shows([3, 4])
   })
 }
 
@@ -237,216 +289,23 @@ test "opening events can fill the ring" with scenarios {
   })
 }
 
-const lost_opening = "at least one opening event of inquiry-7"
-
-test "no older event is shown for a lost opening event, and the others stay pinned" with scenarios {
-  with_junction(() => {
-    succeed(inquiry_7)
-    spoil_event(4)  // Event 2, which is still there, has the same signal at green.
-    lost = "4, {lost_opening}"
-    expect run_command("read ring --pin inquiry-7") == damaged(shows([5, 6, 7]), lost)
-    expect run_command("state ring --to 6") == damaged(shows([5, 6]), lost)
-
-    lap_the_ring()
-    expect run_command("read ring --pin inquiry-7") == damaged(shows([5, 6, 7]), lost_opening)
-    expect run_command("state ring --to 6") == damaged(shows([5, 6]), lost_opening)
-    expect run_command("read ring --to 4") == damaged(shows([1, 2, 3]), lost_opening)
-
-    succeed("release ring inquiry-7")
-    lap_the_ring()
-    expect run_command("read ring --to 8") == shows([])
-  })
-}
-
-test "opening events after a lost one are shown, as long as the log is unbroken" with scenarios {
-  with_junction(() => {
-    succeed(inquiry_7)
-    lap_the_ring()
-    spoil_event(1)
-    expect run_command("read ring --pin inquiry-7") == damaged(shows([3, 4, 5, 6, 7]), lost_opening)
-    expect run_command("state ring --to 6") == damaged(shows([4, 5, 3, 6]), lost_opening)
-  })
-}
-
-test "neither a repeat nor a new incident passes an older event off as the lost one"
-    with scenarios {
-  with_junction(() => {
-    succeed(inquiry_7)
-    spoil_event(4)
-    stderr = "ringlog: inquiry-7 has lost an opening event, so some equipment may be left out\n"
-      + damage_report(lost: "4, {lost_opening}")
-    gone = "ringlog: earlier events are gone, so the state before event 5 isn't known\n"
-    expect run_command(inquiry_7)
-      == CommandResult { ..says("pin inquiry-7 5-7 opening 3"), stderr: gone + stderr }
-    expect run_command("incident ring b --from 6 --to 6")
-      == CommandResult { ..says("pin b 6 opening 1"), stderr }
-    expect run_command("state ring --to 6") == damaged(shows([5, 6]), "4, {lost_opening}")
-  })
-}
-
-test "losing an event between the opening events doesn't harm an incident" with scenarios {
-  with_junction(() => {
-    succeed(inquiry_7)
-    spoil_event(2)
-    expect run_command("state ring --to 6") == damaged(shows([4, 5, 3, 1, 6]), lost: "2")
-    lap_the_ring()
-    expect run_command("read ring --pin inquiry-7") == shows([1, 3, 4, 5, 6, 7])
-  })
-}
-
-test "a renamed incident keeps its opening events, and a loss is reported under its new name"
-    with scenarios {
-  with_junction(() => {
-    succeed(inquiry_7)
-    succeed("rename ring inquiry-7 a")
-    lap_the_ring()
-    expect run_command("read ring --pin a") == shows([1, 3, 4, 5, 6, 7])
-
-    spoil_event(1)
-    succeed("rename ring a b")
-    lap_the_ring()
-    expect run_command("read ring --pin b")
-      == damaged(shows([3, 4, 5, 6, 7]), lost: "at least one opening event of b")
-  })
-}
-
-test "pins take their inquiries' references, and one of two on a stretch is left" with scenarios {
-  with_tool(() => {
-    succeed("create ring --events 8")
-    feed([
-      "2027-01-06T09:00:00.000Z points P4 normal",
-      "2027-01-06T09:05:00.000Z signal S12 green",
-      "2027-01-06T09:10:00.000Z signal S12 red",
-      "2027-01-06T09:15:00.000Z points P4 reverse",
-      "2027-01-06T09:20:00.000Z signal S12 yellow",
-      "2027-01-06T09:30:00.000Z signal S14 yellow",
-      "2027-01-06T09:31:00.000Z signal S12 green",
-    ])
-    succeed("pin ring monday 1 2")
-    expect run_command("incident ring spad --from 6 --to 7") == says("pin spad 6-7 opening 2")
-    succeed("pin ring ref-41 1 2")
-    expect run_command("rename ring spad ref-42") == CommandResult {}
-    expect run_command("rename ring monday ref-41") == CommandResult {}
-    expect run_command("status ring")
-      == says("capacity 8\nevents 7\nnext 8\npinned 6\npin ref-41 1-2\npin ref-42 6-7 opening 2")
-  })
-}
-
-test "an incident takes over from a plain pin, or from a later incident" with scenarios {
-  with_junction(() => {
-    succeed(inquiry_7)
-    lap_the_ring()
-    succeed(each("pin ring a 5 7", "incident ring a --from 5 --to 7"))
-    succeed("rename ring inquiry-7 a")
-    lap_the_ring()
-    expect run_command("status ring").stdout.ends_with("pinned 6\npin a 5-7 opening 3\n")
-    expect run_command("read ring --pin a") == shows([1, 3, 4, 5, 6, 7])
-  })
-}
-
-fn would_lose_opening(name: Str) -> CommandResult {
-  refusal("the incident {name} would lose its opening events. Release the pin that isn't needed")
-}
-
-test "a plain pin only takes over from an incident that has no opening events" with scenarios {
-  with_junction(() => {
-    succeed(inquiry_7)
-    succeed("pin ring a 5 7")
-    before = ring_bytes()
-    expect run_command("rename ring a inquiry-7") == would_lose_opening("inquiry-7")
-    expect ring_bytes() == before
-
-    expect run_command("incident ring b --to 2") == says("pin b 1-2 opening 0")
-    succeed("pin ring c 1 2")
-    succeed("rename ring c b")
-    expect run_command("status ring").stdout.ends_with("opening 3\npin a 5-7\npin b 1-2\n")
-  })
-}
-
-test "after damage, an incident only takes over from one with the same opening" with scenarios {
-  with_junction(() => {
-    succeed(inquiry_7)
-    succeed("incident ring twin --from 5 --to 7")
-    spoil_event(3)
-    expect run_command("incident ring later --from 5 --to 7").stdout == "pin later 5-7 opening 1\n"
-
-    // Only the twins keep event 1, and only the later one can vouch for event 4.
-    expect run_command("rename ring later twin") == would_lose_opening("twin")
-    expect run_command("rename ring twin later") == would_lose_opening("later")
-    succeed("rename ring twin inquiry-7")
-    expect run_command("status ring").stdout
-      .ends_with("pinned 5\npin inquiry-7 5-7 opening 3\npin later 5-7 opening 1\n")
-  })
-}
-
-test "an unusable file still shows an incident and its stretch" with scenarios {
-  with_junction(() => {
-    succeed(inquiry_7)
-    write_file("ring", ring_bytes() + [0])
-    for (command, shown) in [
-      ("read ring --pin inquiry-7", shows([5, 6, 7])),
-      ("status ring", says("pin inquiry-7 5-7 opening 3")),
-    ] {
-      result = run_command(command)
-      expect (result.exit_code, result.stdout) == (3, shown.stdout)
-    }
-  })
-}
-
-// A ring of 6, whose fourth event was logged late.
-fn with_late_entry(scene: fn()) {
-  with_tool(() => {
-    succeed("create ring --events 6")
-    feed([
-      "2027-01-06T09:00:00.000Z signal S1 red",
-      "2027-01-06T09:10:00.000Z points P1 normal",
-      "2027-01-06T10:00:00.000Z signal S1 green",
-      "2027-01-06T09:20:00.000Z points P1 reverse",
-    ])
-    scene()
-  })
-}
-
-fn too_late(number: Int) -> CommandResult {
-  refusal(
-    "the state would show event {number}, whose time is after --until, since the log's times "
-      + "are out of order. Use --to to stop at an event's number"
-  )
-}
-
-test "state is refused if it would show an event from after --until" with scenarios {
-  with_late_entry(() => {
-    expect run_command("state ring --until 2027-01-06T09:30:00Z") == too_late(3)
-    expect run_command("state ring --until 2027-01-06T09:59:59.999999Z --to 4") == too_late(3)
-    expect numbers_shown("state ring --until 2027-01-06T10:00:00Z") == [3, 4]
-    expect numbers_shown("state ring --until 2027-01-06T09:30:00Z --to 3") == [1, 2]
-    expect numbers_shown("state ring --to 4") == [3, 4]
-
-    // A later time doesn't matter once its event has been replaced.
-    feed(["2027-01-06T09:25:00.000Z signal S1 yellow"])
-    expect numbers_shown("state ring --until 2027-01-06T09:30:00Z") == [5, 4]
-  })
-}
-
-test "damage outranks the refusal of a state from after --until" with scenarios {
-  with_junction(() => {
-    spoil_event(2)
-    expect run_command("state ring --until 2027-01-06T09:29:50Z") == damaged(too_late(5), lost: "2")
-  })
-}
-
-fn later_gone(last: Int) -> Text {
-  "ringlog: later events are gone, so the stretch ends at event {last}\n"
-}
-
-fn still_to_come(last: Int) -> Text {
-  "ringlog: events still to come aren't pinned, so the stretch ends at event {last}\n"
-}
+// An incident's warnings.
 
 fn expect_twice(options: Str, line: Str, stderr: Str) {
   for _ in 0..2 {
     expect run_command("incident ring {options}") == CommandResult { ..says(line), stderr }
   }
+}
+
+test "an incident warns if the event before it is gone, and looks no further" with scenarios {
+  with_junction(() => {
+    expect run_command("incident ring a --to 1") == says("pin a 1 opening 0")
+    feed(log[8..11])
+    stderr = earlier_gone(3)
+    expect run_command("incident ring b --from 2 --to 4")
+      == CommandResult { ..says("pin b 3-4 opening 0"), stderr }
+    expect run_command("read ring --pin b") == shows([3, 4])
+  })
 }
 
 test "an incident warns if the end of what was asked for is still to come, or gone" with scenarios {
@@ -531,9 +390,7 @@ test "whatever the log and the options, an incident gives just the warnings that
       wants_next = last + 1 <= (to else last + 1)
       wants_future = if until is some(at) { at > times[last - 1] } else { to is not none }
       var stderr = ""
-      if from > 1 and not held.has(from - 1) {
-        stderr += "ringlog: earlier events are gone, so the state before event {from} isn't known\n"
-      }
+      if from > 1 and not held.has(from - 1) { stderr += earlier_gone(from) }
 
       if wants_next and last < times.size and not held.has(last + 1) { stderr += later_gone(last) }
       if wants_next and last == times.size and wants_future { stderr += still_to_come(last) }
@@ -541,5 +398,163 @@ test "whatever the log and the options, an incident gives just the warnings that
       expect run_command(command) == result
       succeed("release ring a")
     }
+  })
+}
+
+// Damage to an incident.
+
+test "no older event is shown for a lost opening event, and the others stay pinned" with scenarios {
+  with_junction(() => {
+    succeed(inquiry_7)
+    spoil_event(4)  // Event 2, which is still there, has the same signal at green.
+    lost = "4, {lost_opening}"
+    expect run_command("read ring --pin inquiry-7") == damaged(shows([5, 6, 7]), lost)
+    expect run_command("state ring --to 6") == damaged(shows([5, 6]), lost)
+
+    lap_the_ring()
+    expect run_command("read ring --pin inquiry-7") == damaged(shows([5, 6, 7]), lost_opening)
+    expect run_command("state ring --to 6") == damaged(shows([5, 6]), lost_opening)
+    expect run_command("read ring --to 4") == damaged(shows([1, 2, 3]), lost_opening)
+
+    succeed("release ring inquiry-7")
+    lap_the_ring()
+    expect run_command("read ring --to 8") == shows([])
+  })
+}
+
+test "opening events after a lost one are shown, as long as the log is unbroken" with scenarios {
+  with_junction(() => {
+    succeed(inquiry_7)
+    lap_the_ring()
+    spoil_event(1)
+    expect run_command("read ring --pin inquiry-7") == damaged(shows([3, 4, 5, 6, 7]), lost_opening)
+    expect run_command("state ring --to 6") == damaged(shows([4, 5, 3, 6]), lost_opening)
+  })
+}
+
+test "neither a repeat nor a new incident passes an older event off as the lost one"
+    with scenarios {
+  with_junction(() => {
+    succeed(inquiry_7)
+    spoil_event(4)
+    stderr = "ringlog: inquiry-7 has lost an opening event, so some equipment may be left out\n"
+      + damage_report(lost: "4, {lost_opening}")
+    gone = earlier_gone(5)
+    expect run_command(inquiry_7)
+      == CommandResult { ..says("pin inquiry-7 5-7 opening 3"), stderr: gone + stderr }
+    expect run_command("incident ring b --from 6 --to 6")
+      == CommandResult { ..says("pin b 6 opening 1"), stderr }
+    expect run_command("state ring --to 6") == damaged(shows([5, 6]), "4, {lost_opening}")
+  })
+}
+
+test "losing an event between the opening events doesn't harm an incident" with scenarios {
+  with_junction(() => {
+    succeed(inquiry_7)
+    spoil_event(2)
+    expect run_command("state ring --to 6") == damaged(shows([4, 5, 3, 1, 6]), lost: "2")
+    lap_the_ring()
+    expect run_command("read ring --pin inquiry-7") == shows([1, 3, 4, 5, 6, 7])
+  })
+}
+
+test "an unusable file still shows an incident and its stretch" with scenarios {
+  with_junction(() => {
+    succeed(inquiry_7)
+    write_file("ring", ring_bytes() + [0])
+    for (command, shown) in [
+      ("read ring --pin inquiry-7", shows([5, 6, 7])),
+      ("status ring", says("pin inquiry-7 5-7 opening 3")),
+    ] {
+      result = run_command(command)
+      expect (result.exit_code, result.stdout) == (3, shown.stdout)
+    }
+  })
+}
+
+// Renaming an incident.
+
+fn would_lose_opening(name: Str) -> CommandResult {
+  refusal("the incident {name} would lose its opening events. Release the pin that isn't needed")
+}
+
+test "a renamed incident keeps its opening events, and a loss is reported under its new name"
+    with scenarios {
+  with_junction(() => {
+    succeed(inquiry_7)
+    succeed("rename ring inquiry-7 a")
+    lap_the_ring()
+    expect run_command("read ring --pin a") == shows([1, 3, 4, 5, 6, 7])
+
+    spoil_event(1)
+    succeed("rename ring a b")
+    lap_the_ring()
+    expect run_command("read ring --pin b")
+      == damaged(shows([3, 4, 5, 6, 7]), lost: "at least one opening event of b")
+  })
+}
+
+test "pins take their inquiries' references, and one of two on a stretch is left" with scenarios {
+  with_tool(() => {
+    succeed("create ring --events 8")
+    feed([
+      "2027-01-06T09:00:00.000Z points P4 normal",
+      "2027-01-06T09:05:00.000Z signal S12 green",
+      "2027-01-06T09:10:00.000Z signal S12 red",
+      "2027-01-06T09:15:00.000Z points P4 reverse",
+      "2027-01-06T09:20:00.000Z signal S12 yellow",
+      "2027-01-06T09:30:00.000Z signal S14 yellow",
+      "2027-01-06T09:31:00.000Z signal S12 green",
+    ])
+    succeed("pin ring monday 1 2")
+    expect run_command("incident ring spad --from 6 --to 7") == says("pin spad 6-7 opening 2")
+    succeed("pin ring ref-41 1 2")
+    expect run_command("rename ring spad ref-42") == CommandResult {}
+    expect run_command("rename ring monday ref-41") == CommandResult {}
+    expect run_command("status ring")
+      == says("capacity 8\nevents 7\nnext 8\npinned 6\npin ref-41 1-2\npin ref-42 6-7 opening 2")
+  })
+}
+
+test "an incident takes over from a plain pin, or from a later incident" with scenarios {
+  with_junction(() => {
+    succeed(inquiry_7)
+    lap_the_ring()
+    succeed(each("pin ring a 5 7", "incident ring a --from 5 --to 7"))
+    succeed("rename ring inquiry-7 a")
+    lap_the_ring()
+    expect run_command("status ring").stdout.ends_with("pinned 6\npin a 5-7 opening 3\n")
+    expect run_command("read ring --pin a") == shows([1, 3, 4, 5, 6, 7])
+  })
+}
+
+test "a plain pin only takes over from an incident that has no opening events" with scenarios {
+  with_junction(() => {
+    succeed(inquiry_7)
+    succeed("pin ring a 5 7")
+    before = ring_bytes()
+    expect run_command("rename ring a inquiry-7") == would_lose_opening("inquiry-7")
+    expect ring_bytes() == before
+
+    expect run_command("incident ring b --to 2") == says("pin b 1-2 opening 0")
+    succeed("pin ring c 1 2")
+    succeed("rename ring c b")
+    expect run_command("status ring").stdout.ends_with("opening 3\npin a 5-7\npin b 1-2\n")
+  })
+}
+
+test "after damage, an incident only takes over from one with the same opening" with scenarios {
+  with_junction(() => {
+    succeed(inquiry_7)
+    succeed("incident ring twin --from 5 --to 7")
+    spoil_event(3)
+    expect run_command("incident ring later --from 5 --to 7").stdout == "pin later 5-7 opening 1\n"
+
+    // Only the twins keep event 1, and only the later one can vouch for event 4.
+    expect run_command("rename ring later twin") == would_lose_opening("twin")
+    expect run_command("rename ring twin later") == would_lose_opening("later")
+    succeed("rename ring twin inquiry-7")
+    expect run_command("status ring").stdout
+      .ends_with("pinned 5\npin inquiry-7 5-7 opening 3\npin later 5-7 opening 1\n")
   })
 }
