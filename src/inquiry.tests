@@ -1,10 +1,10 @@
 // Working an incident, with the real main on a simulated machine.
 import random
-import server/scenarios { CommandResult, run_command, write_file }
+import server/scenarios { CommandResult, run_command, start_command, write_file }
 import ./ring_file { slot_at }
 import ./tool {
-  damage_report, damaged, output_of, refusal, ring_bytes, ring_is_full, spoil_slot, succeed,
-  with_tool,
+  damage_report, damaged, failure, output_of, refusal, ring_bytes, ring_is_full, spoil_slot,
+  succeed, with_tool,
 }
 
 // Event 6 has an earlier time than event 5.
@@ -286,6 +286,50 @@ test "opening events can fill the ring" with scenarios {
     feed(List.filled_by(10, i => "signal T{i} red"))
     expect run_command("incident ring a --from 18") == says("pin a 18 opening 9")
     expect run_command("append ring signal S1 red") == refusal(ring_is_full)
+  })
+}
+
+test "an incident with no lower bound can fill the ring, and a running feed then stops"
+    with scenarios {
+  with_junction(() => {
+    feed(log[8..])
+    running = start_command("feed ring")
+    succeed("incident ring a --until 2028-01-01T00:00:00Z")
+    running.type_text("signal S1 red\n")
+    expect running.wait_for_exit(1s) == 1 and running.stdout() == ""
+
+    succeed("release ring a")
+    expect run_command("feed ring", input: "signal S1 red\n") == says("13")
+  })
+}
+
+test "a ring that an incident has filled carries on after the release" with scenarios {
+  with_tool(() => {
+    expect run_command("create ring --events 3") == CommandResult {}
+    input = """
+      2027-01-06T09:01:00.000Z points P4 normal
+
+      2027-01-06T09:02:00.000Z signal S12 green
+      2027-01-06T09:03:00.000Z signal S14 yellow
+      signal S9
+      2027-01-06T09:04:00.000Z signal S9 red
+
+      """
+    bad_line = failure("line 5: expected [TIME] signal|points NAME STATE")
+    expect run_command("feed ring", input) == CommandResult { ..bad_line, stdout: "1\n2\n3\n" }
+    expect run_command("incident ring spad --from 3 --to 3") == says("pin spad 3 opening 2")
+
+    append = "append ring signal S12 red --at 2027-01-06T10:05:00+01:00"
+    expect run_command(append) == refusal(ring_is_full)
+    expect run_command("release ring spad") == CommandResult {}
+    expect run_command(append) == says("4")
+    expect run_command("pin ring late 1 2")
+      == refusal("nothing was pinned, since the ring doesn't hold 1")
+    expect output_of("read ring").lines() == [
+      "2 2027-01-06T09:02:00.000Z signal S12 green",
+      "3 2027-01-06T09:03:00.000Z signal S14 yellow",
+      "4 2027-01-06T09:05:00.000Z signal S12 red",
+    ]
   })
 }
 
