@@ -120,5 +120,6 @@ The owner has accepted these, and those in README.md.
 
 ### Earlier releases
 - A release from before incidents refuses to write to a ring while it has one, as if it had no
-  header. So its `feed` stops, and doesn't overwrite the opening events.
+  header. So its `feed` stops, and doesn't overwrite the opening events. Its rings can take
+  incidents, once `feed` has been restarted with this release.
 - A release from before commands took turns doesn't wait in line, but is still kept apart from them.
