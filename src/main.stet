@@ -33,6 +33,9 @@ claim never uses store.Writer.write_copy except [store.Writer.write_header]
 // No command goes for the file's lock out of turn.
 claim never uses io.File.lock except [turns.wait_for_turn]
 
+// The header is only read by these, each of which claims to lock the file first.
+claim never uses store.read_header except [store.lock_to_write, store.read, store.status]
+
 // Logs an interlocking's signal and points changes in a circular file of fixed size.
 type Command =
   | create(file: cli.File, CreateOptions)  // make an empty ring file

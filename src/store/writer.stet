@@ -38,7 +38,8 @@ spec fn Writer.is_settled(self) -> Bool {
 spec fn Writer.goes_by(self, found: Current) -> Bool {
   @state.pins == found.header.pins
     and @current.header.capacity == found.header.capacity
-    and (found.is_mirrored or Writer.write_header returned _)
+    and (found.is_mirrored
+      or (last Writer.write_header(_, saved) returned _ and saved == found.header.pins))
 }
 
 // Makes a pass over the file, and repairs it.
